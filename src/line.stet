@@ -1,0 +1,101 @@
+// Works out where a profile's samples fall.
+import ./units { Coordinate, Point, Spacing, max_coordinate }
+
+// This is more than the diagonal of the whole map.
+const max_length = 3 * max_coordinate
+
+pub type Distance = Int where 0 <= it <= max_length
+
+pub type Line { pub readonly start: Point, pub readonly end: Point, pub readonly length: Distance }
+  // The length is right to the nearest millimetre.
+  claim is_nearest_root(@length, squared_distance(@start, @end))
+
+spec fn squared_distance(a: Point, b: Point) -> Int {
+  (b.x - a.x) * (b.x - a.x) + (b.y - a.y) * (b.y - a.y)
+}
+
+// Says that root - 1/2 < √square < root + 1/2.
+spec fn is_nearest_root(root: Int, square: Int) -> Bool {
+  (root == 0 or (2 * root - 1) * (2 * root - 1) < 4 * square)
+    and 4 * square < (2 * root + 1) * (2 * root + 1)
+}
+
+fn nearest_root(square: i128) -> Distance {
+  require 0 <= square <= i128(max_length) * max_length
+  claim is_nearest_root(result, square)
+
+  var low: Distance = 0, high: Distance = max_length
+  while low < high {
+    invariant low <= high and square <= high * (high + 1)
+    invariant low == 0 or low * (low - 1) < square
+
+    middle = (low + high) / 2
+    if square <= i128(middle) * (middle + 1) { high = middle } else { low = middle + 1 }
+  }
+
+  low
+}
+
+pub fn Line.new(start: Point, end: Point) -> Line {
+  claim result.start == start and result.end == end
+
+  east = i128(end.x - start.x)
+  north = i128(end.y - start.y)
+  Line { start, end, length: nearest_root(east * east + north * north) }
+}
+
+// Counts the multiples of the spacing that are short of the end, and the end itself.
+pub fn Line.sample_count(self, spacing: Spacing) -> Int {
+  claim (result - 2) * spacing < @length <= (result - 1) * spacing
+
+  @length.ceil_div(spacing) + 1
+}
+
+pub fn Line.distances(self, spacing: Spacing) -> List<Distance> {
+  claim are_spaced(result, spacing, @length)
+
+  var distances = List<Distance>()
+  for index in 0..@sample_count(spacing) - 1 { distances.push(index * spacing) }
+  distances.push(@length)
+  distances
+}
+
+// Says that the samples run from one end to the other. Each is exactly one spacing after the one
+// before, except that the last gap may be shorter.
+pub spec fn are_spaced(distances: [Int], spacing: Int, length: Int) -> Bool {
+  last = distances.size - 1
+  last >= 0
+    and distances[0] == 0
+    and distances[last] == length
+    and (every index in 0..last { distances[index] == index * spacing })
+    and (last == 0 or 0 < length - distances[last - 1] <= spacing)
+}
+
+// Returns the point at this distance from the start, to the nearest millimetre.
+pub fn Line.point_at(self, distance: Distance) -> Point {
+  require distance <= @length
+  claim if distance == 0 { result == @start }
+  claim if distance == @length { result == @end }
+  claim is_part_way(result.x, @start.x, @end.x, distance, @length)
+  claim is_part_way(result.y, @start.y, @end.y, distance, @length)
+
+  if @length == 0 { return @start }
+  Point {
+    x: part_way(@start.x, @end.x, distance, @length),
+    y: part_way(@start.y, @end.y, distance, @length),
+  }
+}
+
+// Says that `at` is within half a millimetre of from + (to - from) * part / whole.
+spec fn is_part_way(at: Int, from: Int, to: Int, part: Int, whole: Int) -> Bool {
+  -whole <= 2 * ((at - from) * whole - (to - from) * part) <= whole
+}
+
+fn part_way(from: Coordinate, to: Coordinate, part: Distance, whole: Distance) -> Coordinate {
+  require part <= whole and whole >= 1
+  claim is_part_way(result, from, to, part, whole)
+  claim if part == 0 { result == from }
+  claim if part == whole { result == to }
+
+  from + Int((2 * i128(to - from) * part + whole).floor_div(2 * whole))
+}
