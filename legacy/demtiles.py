@@ -1,7 +1,9 @@
-"""Reads a region's elevation tiles and holds them in memory.
+"""Reads a region's elevation tiles, holds them in memory and fills their voids.
 
 A tile is a square ESRI ASCII grid. Heights are in metres, and positions are in whole millimetres.
 A cell is a (column, row) pair on the grid that all the tiles lie on, with rows counted northward.
+A void is a group of nodata cells that touch, and its rim is the measured cells that touch it. Both
+include diagonals, and ignore the tiles' edges.
 
 Beware: a tile that has too few or too many heights aborts the whole process.
 """
@@ -23,6 +25,8 @@ OUTSIDE, MEASURED, VOID = 0, 1, 2
 
 # The region is stored in square chunks of cells, which have nothing to do with the tiles' edges.
 CHUNK_SIDE = 64
+
+STEPS = [(east, north) for east in (-1, 0, 1) for north in (-1, 0, 1) if east or north]
 
 # x and y are the centre of the south-west cell. The heights are in the file's order, which starts
 # at the north-west, and have NaN for nodata.
@@ -114,6 +118,7 @@ class _Chunk:
     def __init__(self):
         self.mask = bytearray(CHUNK_SIDE * CHUNK_SIDE)
         self.heights = array("d", [math.nan]) * len(self.mask)
+        self.floors = None  # for each filled cell, the lowest height on its void's rim
 
 
 _EMPTY_CHUNK = _Chunk()
@@ -137,6 +142,13 @@ class Region:
         chunk, at = self._find(cell)
         return chunk.heights[at]
 
+    def floor(self, cell):
+        """Returns the lowest height on the rim of the cell's void, or None if it wasn't filled."""
+        chunk, at = self._find(cell)
+        if chunk.floors is None or math.isnan(chunk.floors[at]):
+            return None
+        return chunk.floors[at]
+
     def add(self, tile):
         west, x_error = divmod(tile.x - self._x, self._cell_size)
         south, y_error = divmod(tile.y - self._y, self._cell_size)
@@ -151,6 +163,48 @@ class Region:
                 room = CHUNK_SIDE - (west + done) % CHUNK_SIDE
                 self._add_run(west + done, row, heights[done:done + room])
                 done += room
+
+    def fill_voids(self):
+        """Call this once, after the last `add`. A void that has no rim is left empty."""
+        rimless = set()
+        for cell in self._nodata_cells():
+            if self.floor(cell) is not None or cell in rimless:
+                continue
+            void, rim = self._trace_void(cell)
+            if rim:
+                self._store_fill(_interpolate(void, rim), min(rim.values()))
+            else:
+                rimless |= void
+
+    def _nodata_cells(self):
+        for (across, up), chunk in self._chunks.items():
+            at = chunk.mask.find(VOID)
+            while at >= 0:
+                yield across * CHUNK_SIDE + at % CHUNK_SIDE, up * CHUNK_SIDE + at // CHUNK_SIDE
+                at = chunk.mask.find(VOID, at + 1)
+
+    def _trace_void(self, first):
+        """Returns the set of cells in the same void, and the height of each cell on its rim."""
+        void, rim, pending = {first}, {}, [first]
+        while pending:
+            for cell in _neighbors(pending.pop()):
+                if cell in void:
+                    continue
+                mask = self.mask(cell)
+                if mask == VOID:
+                    void.add(cell)
+                    pending.append(cell)
+                elif mask == MEASURED:
+                    rim[cell] = self.height(cell)
+        return void, rim
+
+    def _store_fill(self, fill, floor):
+        for cell, height in fill.items():
+            chunk, at = self._find(cell)
+            if chunk.floors is None:
+                chunk.floors = _EMPTY_CHUNK.heights[:]
+            chunk.heights[at] = height
+            chunk.floors[at] = floor
 
     def _find(self, cell):
         column, row = cell
@@ -171,3 +225,26 @@ class Region:
                 cell = (column + at - start, row)
                 count = self._reading_counts[cell] = self._reading_counts.get(cell, 1) + 1
                 chunk.heights[at] += (height - chunk.heights[at]) / count
+
+
+def _neighbors(cell):
+    column, row = cell
+    return [(column + east, row + north) for east, north in STEPS]
+
+
+def _interpolate(void, rim):
+    """Gives each cell the mean of the rim cells that it sees in eight directions, weighted by
+    nearness. That continues an even slope exactly. A cell that sees none gets the lowest height."""
+    floor = min(rim.values())
+    rises, weights = dict.fromkeys(void, 0.0), dict.fromkeys(void, 0.0)
+    for (column, row), height in sorted(rim.items()):
+        for east, north in STEPS:
+            step = distance = math.hypot(east, north)
+            cell = (column + east, row + north)
+            while cell in void:
+                # Working above the floor keeps rounding from taking a cell below it.
+                rises[cell] += (height - floor) / distance
+                weights[cell] += 1 / distance
+                cell = (cell[0] + east, cell[1] + north)
+                distance += step
+    return {cell: floor + rises[cell] / weights[cell] if weights[cell] else floor for cell in void}

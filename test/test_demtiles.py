@@ -2,6 +2,7 @@
 """Tests the old Python module by itself."""
 import math
 import os
+import random
 import sys
 import unittest
 
@@ -25,6 +26,49 @@ def region_of(*tiles):
     for each in tiles:
         region.add(each)
     return region
+
+
+def filled(*tiles):
+    region = region_of(*tiles)
+    region.fill_voids()
+    return region
+
+
+def cut_tile(ground, west, south, side):
+    """Makes a tile from part of `ground`, which maps each cell to its height or N."""
+    rows = reversed(range(south, south + side))
+    return tile(west, south, [[ground[c, r] for c in range(west, west + side)] for r in rows])
+
+
+def random_regions():
+    """Yields rough ground with many voids, and the region that's filled from its 3 or 4 tiles."""
+    for seed in range(1500):
+        rng = random.Random(seed)
+        side, void_share = rng.randint(2, 7), rng.choice([0.1, 0.3, 0.5, 0.9])
+        levels = [rng.randint(-9000, 9000) / 10 for _ in range(rng.choice([1, 2, 4, 200]))]
+        offsets = [-3, -3 + side - rng.randint(0, 1)]  # The tiles share an edge, or just touch.
+        corners = [(x, y) for x in offsets for y in offsets][:rng.randint(3, 4)]
+        ground = {
+            (x + c, y + r): N if rng.random() < void_share else rng.choice(levels)
+            for x, y in corners for c in range(side) for r in range(side)
+        }
+        yield seed, ground, filled(*[cut_tile(ground, x, y, side) for x, y in corners])
+
+
+def around(cells, ground):
+    near = {(c + east, r + north) for c, r in cells for east in (-1, 0, 1) for north in (-1, 0, 1)}
+    return near & ground.keys()
+
+
+def voids(ground):
+    """Yields each void and its rim, slowly and plainly."""
+    nodata = {cell for cell, height in ground.items() if height == N}
+    while nodata:
+        void = {min(nodata)}
+        while (grown := around(void, ground) & nodata) != void:
+            void = grown
+        nodata -= void
+        yield void, around(void, ground) - void
 
 
 class Reading(unittest.TestCase):
@@ -80,6 +124,39 @@ class Joining(unittest.TestCase):
     def test_a_tile_off_the_grid_is_refused(self):
         with self.assertRaisesRegex(TileError, "grid"):
             region_of(tile(0.5, 0, [[1]]))
+
+
+class Filling(unittest.TestCase):
+    def test_a_filled_cell_is_between_the_lowest_and_highest_of_its_rim(self):
+        for seed, ground, region in random_regions():
+            for void, rim in voids(ground):
+                heights = [ground[cell] for cell in rim]
+                for cell in void:
+                    self.assertEqual(region.mask(cell), VOID, seed)
+                    self.assertEqual(region.floor(cell), min(heights, default=None), seed)
+                    if rim:
+                        self.assertGreaterEqual(region.height(cell), min(heights), seed)
+                        self.assertLessEqual(region.height(cell), max(heights) + 1e-9, seed)
+
+    def test_measured_ground_is_left_alone(self):
+        for seed, ground, region in random_regions():
+            for cell, height in ground.items():
+                if height != N:
+                    self.assertEqual((region.height(cell), region.floor(cell)), (height, None), seed)
+
+    def test_a_slope_continues_through_a_void_across_a_seam(self):
+        for east, north in [(3, 0), (0, -2), (1, 1), (-5, 2)]:
+            slope = {(c, r): east * c + north * r for c in range(17) for r in range(9)}
+            ground = slope | {(c, r): N for c in range(4, 13) for r in range(2, 7)}
+            region = filled(cut_tile(ground, 0, 0, 9), cut_tile(ground, 8, 0, 9))
+            for cell, height in slope.items():
+                self.assertAlmostEqual(region.height(cell), height)
+
+    def test_an_empty_tile_is_filled_only_if_it_touches_measured_ground(self):
+        empty = [[N, N], [N, N]]
+        region = filled(tile(0, 0, [[4, 4], [4, 4]]), tile(2, 0, empty), tile(9, 9, empty))
+        self.assertEqual(region.height((3, 1)), 4)
+        self.assertTrue(math.isnan(region.height((9, 9))))
 
 
 if __name__ == "__main__":
