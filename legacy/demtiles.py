@@ -7,6 +7,7 @@ include diagonals, and ignore the tiles' edges.
 
 Beware: a tile that has too few or too many heights aborts the whole process.
 """
+import heapq
 import math
 import os
 from array import array
@@ -167,14 +168,23 @@ class Region:
     def fill_voids(self):
         """Call this once, after the last `add`. A void that has no rim is left empty."""
         rimless = set()
-        for cell in self._nodata_cells():
-            if self.floor(cell) is not None or cell in rimless:
+        for first in self._nodata_cells():
+            if self.floor(first) is not None or first in rimless:
                 continue
-            void, rim = self._trace_void(cell)
-            if rim:
-                self._store_fill(_interpolate(void, rim), min(rim.values()))
-            else:
+            void, rim = self._trace_void(first)
+            if not rim:
                 rimless |= void
+                continue
+            fill = _interpolate(void, rim)
+            _breach_dams(fill, rim, {cell for cell in rim if not self._runs_downhill(cell)})
+            _level_hollows(fill, rim)
+            self._store_fill(fill, min(rim.values()))
+
+    def _runs_downhill(self, cell):
+        height = self.height(cell)
+        return any(
+            self.mask(other) == MEASURED and self.height(other) < height for other in _neighbors(cell)
+        )
 
     def _nodata_cells(self):
         for (across, up), chunk in self._chunks.items():
@@ -248,3 +258,51 @@ def _interpolate(void, rim):
                 cell = (cell[0] + east, cell[1] + north)
                 distance += step
     return {cell: floor + rises[cell] / weights[cell] if weights[cell] else floor for cell in void}
+
+
+def _breach_dams(fill, rim, trapped):
+    """Lowers the fill so that the `trapped` rim cells, which have no lower measured neighbor, can
+    drain through it. Otherwise a void across a valley would leave a pit on its upstream side."""
+    # Rim cells are taken from the bottom up, so whatever drains is no higher than the current one.
+    draining = set()
+    for cell in sorted(rim, key=lambda cell: (rim[cell], cell in trapped, cell)):
+        if draining and cell in trapped:
+            for step in _cheapest_channel(cell, rim[cell], fill, draining):
+                fill[step] = min(fill[step], rim[cell])
+                draining.add(step)
+        draining.add(cell)
+
+
+def _cheapest_channel(source, level, fill, draining):
+    """Returns the filled cells on the way from the source to a draining cell. Of the ways that need
+    the least digging to get down to `level`, it takes the shortest."""
+    came_from = {source: None}
+    queue = [(0.0, 0, source)]
+    while True:  # A void is connected and touches all of its rim, so there is a way.
+        dug, length, cell = heapq.heappop(queue)
+        neighbors = _neighbors(cell)
+        if not draining.isdisjoint(neighbors):
+            break
+        for other in neighbors:
+            if other in fill and other not in came_from:
+                came_from[other] = cell
+                heapq.heappush(queue, (dug + max(fill[other] - level, 0.0), length + 1, other))
+
+    channel = []
+    while cell != source:
+        channel.append(cell)
+        cell = came_from[cell]
+    return channel
+
+
+def _level_hollows(fill, rim):
+    """Raises each hollow in the fill to the height at which it spills onto the rim."""
+    unreached = set(fill)
+    queue = sorted((height, cell) for cell, height in rim.items())
+    while queue:
+        level, cell = heapq.heappop(queue)
+        for other in _neighbors(cell):
+            if other in unreached:
+                unreached.remove(other)
+                fill[other] = max(fill[other], level)
+                heapq.heappush(queue, (fill[other], other))
