@@ -1,37 +1,65 @@
-// profile
+// profile FOLDER
 //
-// Answers each request on standard input.
+// Loads the folder's tiles once, and then answers each request on standard input.
 import cli
+import grants
 import io
+import system
+import ./answer
+import ./profile { Profile }
+import ./region { Region }
 import ./request
+import ./units { metres }
 
 const refused_exit_code = 1
+const no_region_exit_code = 2
 const stream_exit_code = 3
 
-// Cuts terrain profiles. Reads one request from each line of standard input, in metres:
-// X1 Y1 X2 Y2 SPACING
-data Options {}
+// Cuts terrain profiles across the .asc tiles in FOLDER. Reads one request from each line of
+// standard input, in metres: X1 Y1 X2 Y2 SPACING
+data Options { folder: cli.File }
 
-Options is cli.Cli
+Options is cli.Cli { folder as "FOLDER" }
+
+type Refusal { reason: Text }
+
+fn cut_profile(line: [u8], region: Region) -> Profile {
+  profile.cut(request.parse(line), region.grid, cells => region.look_up(cells)) catch e {
+    reason = match e {
+      request.BadRequest(mistake) => "{mistake.message}"
+      profile.CutError(:no_ground(at)) =>
+        "there's no elevation data at {metres(at.x)} {metres(at.y)}"
+      profile.CutError(:too_many_samples(count)) =>
+        "that would take {count} samples, and the most is {profile.max_samples}"
+    }
+
+    fail Refusal { reason }
+  }
+}
 
 // Answers until the input ends, and returns whether every request was accepted.
-fn serve() -> Bool {
+fn serve(region: Region) -> Bool {
   var accepted_all = true
   io.each_stdin_line(line => {
     if line.trim().is_empty() { return }
-    _ = request.parse(line) catch refusal {
+    text = answer.profile_text(cut_profile(line, region)) catch refusal {
       accepted_all = false
-      return io.write_stdout("error: {refusal.message}\n")
+      answer.refusal_text(refusal.reason)
     }
 
-    io.write_stdout("ok\n")
+    io.write_stdout(text)
   })
 
   accepted_all
 }
 
 fn main() -> u8 {
-  _ = cli.read<Options>("profile") catch e { return cli.report(e) }
-  accepted_all = serve() catch e { return io.report(stream_exit_code, "profile: {e}") }
+  options = cli.read<Options>("profile") catch e { return cli.report(e) }
+  region = Region.load(grants.readable(options.folder.path())) catch e {
+    return io.report(no_region_exit_code, "profile: {system.unquoted_line(e.reason)}")
+  }
+
+  Log.line("profile: ready, with {region.tile_count} of the folder's tiles")
+  accepted_all = serve(region) catch e { return io.report(stream_exit_code, "profile: {e}") }
   if accepted_all { 0 } else { refused_exit_code }
 }

@@ -1,0 +1,11 @@
+const measured = Cell { height: 5.0, is_filled: false, is_void: false, floor: none }
+const filled = Cell { height: 5.0, is_filled: true, is_void: true, floor: 5.0 }
+
+test "a cell has to be finite, match the void mask and not be below its rim" {
+  expect is_sound(measured) and is_sound(filled)
+  expect not is_sound(Cell { ..measured, height: each(F64.infinity(), F64.nan()) })
+  expect not is_sound(Cell { ..measured, is_void: true })
+  expect not is_sound(Cell { ..filled, is_void: false })
+  expect not is_sound(Cell { ..filled, floor: 5.001 })
+  expect not is_sound(Cell { ..filled, floor: none })
+}
