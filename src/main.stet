@@ -9,6 +9,7 @@ import ./answer
 import ./profile { Profile }
 import ./region { Region }
 import ./request
+import ./tiles
 import ./units { metres }
 
 const refused_exit_code = 1
@@ -26,6 +27,7 @@ type Refusal { reason: Text }
 fn cut_profile(line: [u8], region: Region) -> Profile {
   profile.cut(request.parse(line), region.grid, cells => region.look_up(cells)) catch e {
     reason = match e {
+      tiles.Unavailable(problem) => problem.reason
       request.BadRequest(mistake) => "{mistake.message}"
       profile.CutError(:no_ground(at)) =>
         "there's no elevation data at {metres(at.x)} {metres(at.y)}"

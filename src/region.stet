@@ -1,14 +1,26 @@
 // Chooses the tiles that make up the region, has the Python module load them, and asks it for
 // cells.
 import grants
+import reopen
 import system
+import tasks
 import ./grid { Grid, Ground, Height, Index }
-import ./tiles { Cell, FileName, TileSet, Tiles, Unavailable }
+import ./tiles { Cell, FileName, TileFile, TileSet, Tiles, Unavailable }
 import ./units { Point }
+
+// A crash may be bad luck, and so may a second one during the reload. A third is taken as final.
+const max_attempts = 3
 
 pub type Region { pub readonly grid: Grid, pub readonly tile_count: Size, tiles: TileSet }
 
-data Candidate { name: FileName, grid: Grid }
+// Makes a call to the module again if it crashes, or gives an answer that breaks the port's claims.
+fn despite_crashes<R: Copy + Owned>(call: concurrent fn() -> R fails Unavailable) -> R {
+  for _ in 0..max_attempts {
+    return tasks.isolated(call) catch tasks.StopReport(_) { continue }
+  }
+
+  fail Unavailable { reason: "the Python module crashed {max_attempts} times in a row" }
+}
 
 fn leave_out(name: FileName, reason: Str) {
   Log.line("profile: left out {name.utf8_lossy()}: {system.unquoted_line(reason)}")
@@ -23,43 +35,44 @@ fn alignment(grid: Grid) -> Grid {
 
 // Returns the grid that most tiles are on, so that one stray tile can't displace the region. A tie
 // goes to the first.
-fn commonest_grid(candidates: [Candidate]) -> Grid? {
+fn commonest_grid(files: [TileFile]) -> Grid? {
   var counts = Map<Grid, Int>()
-  for candidate in candidates { counts.increment(candidate.grid) }
+  for file in files { counts.increment(alignment(file.grid)) }
   counts.entry_list().min_by(entry => -entry.value)?.key
 }
 
-fn readable_tiles(folder: grants.Readable) -> List<Candidate> {
-  var candidates = List<Candidate>()
-  for name in Tiles.list_names(folder) {
-    grid = Tiles.inspect(folder, name) catch e {
+fn readable_tiles(folder: grants.Readable) -> List<TileFile> {
+  var files = List<TileFile>()
+  for name in despite_crashes(() => Tiles.list_names(folder)) {
+    file = despite_crashes(() => Tiles.inspect(folder, name)) catch e {
       leave_out(name, e.reason)
       continue
     }
 
-    candidates.push(Candidate { name, grid: alignment(grid) })
+    files.push(file)
   }
 
-  candidates
+  files
 }
 
-// A tile that can't be used is reported and left out.
+// A tile that can't be used is reported and left out. A reload reads just the tiles chosen here.
 pub fn Region.load(folder: grants.Readable) -> Region {
-  candidates = readable_tiles(folder)
-  grid = commonest_grid(candidates)
+  readable = readable_tiles(folder)
+  grid = commonest_grid(readable)
     else fail Unavailable { reason: "the folder has no usable .asc tiles" }
 
-  var names = List<FileName>()
-  for candidate in candidates {
-    if candidate.grid == grid {
-      names.push(candidate.name)
+  var files = List<TileFile>()
+  for file in readable {
+    if alignment(file.grid) == grid {
+      files.push(file)
     } else {
-      leave_out(candidate.name, "its cells don't line up with the other tiles'")
+      leave_out(file.name, "its cells don't line up with the other tiles'")
     }
   }
 
-  tiles = TileSet.open(folder, grid, names)
-  Region { grid, tile_count: names.size, tiles }
+  tiles = reopen.after_crash(() => TileSet.open(folder, grid, files))
+  despite_crashes(() => tiles.load())
+  Region { grid, tile_count: files.size, tiles }
 }
 
 fn ground_of(cell: Cell) -> Ground {
@@ -70,7 +83,7 @@ fn ground_of(cell: Cell) -> Ground {
 // Returns the ground of each of these cells that has any.
 pub fn Region.look_up(self, indexes: [Index]) -> Map<Index, Ground> {
   var grounds = Map<Index, Ground>()
-  for at, found in @tiles.cells(indexes) {
+  for at, found in despite_crashes(() => @tiles.cells(indexes)) {
     if found is some(cell) { grounds[indexes[at]] = ground_of(cell) }
   }
 

@@ -1,9 +1,11 @@
 """The Python side of tiles.stet, which passes each call on to the old module."""
+import hashlib
 import math
 import os
+import threading
 
 import demtiles
-from stet import Cell, Grid, Point, Unavailable
+from stet import Cell, Grid, Point, TileFile, Unavailable
 
 
 def list_names(folder):
@@ -14,31 +16,57 @@ def list_names(folder):
 
 
 def inspect(folder, name):
-    tile = _read_tile(folder, name)
-    return Grid(Point(tile.x, tile.y), tile.cell_size)
+    try:
+        data = demtiles.read_file(folder, os.fsdecode(name))
+        tile = demtiles.parse_tile(data)
+    except demtiles.TileError as error:
+        raise Unavailable(str(error)) from None
+    return TileFile(name, _digest(data), Grid(Point(tile.x, tile.y), tile.cell_size))
 
 
 class TileSet:
-    def __init__(self, region):
-        self._region = region
+    def __init__(self, folder, grid, files):
+        self._folder, self._grid, self._files = folder, grid, files
+        self._region = None
+        self._lock = threading.Lock()
 
     @staticmethod
-    def open(folder, grid, names):
-        region = demtiles.Region(grid.origin.x, grid.origin.y, grid.cell_size)
-        for name in names:
-            region.add(_read_tile(folder, name))
-        region.fill_voids()
-        return TileSet(region)
+    def open(folder, grid, files):
+        return TileSet(folder, grid, files)
+
+    def load(self):
+        with self._lock:
+            if self._region is None:
+                self._region = self._read_region()
 
     def cells(self, indexes):
+        self.load()
         return [_describe(self._region, (index.column, index.row)) for index in indexes]
 
+    def _read_region(self):
+        # This first pass reports a changed file in seconds, and not after minutes of parsing.
+        for file in self._files:
+            self._read_unchanged(file)
 
-def _read_tile(folder, name):
-    try:
-        return demtiles.parse_tile(demtiles.read_file(folder, os.fsdecode(name)))
-    except demtiles.TileError as error:
-        raise Unavailable(str(error)) from None
+        region = demtiles.Region(self._grid.origin.x, self._grid.origin.y, self._grid.cell_size)
+        for file in self._files:
+            region.add(demtiles.parse_tile(self._read_unchanged(file)))
+        region.fill_voids()
+        return region
+
+    def _read_unchanged(self, file):
+        try:
+            data = demtiles.read_file(self._folder, os.fsdecode(file.name))
+            if _digest(data) != file.digest:
+                raise demtiles.TileError("it has changed since the start. Put it back, or restart")
+        except demtiles.TileError as error:
+            name = file.name.decode(errors="replace")
+            raise Unavailable(f"can't load {name!r}: {error}") from None
+        return data
+
+
+def _digest(data):
+    return hashlib.sha256(data).hexdigest()
 
 
 def _describe(region, cell):

@@ -5,6 +5,9 @@ import ./grid { Grid, Index }
 // A file's name needn't be UTF-8.
 pub type FileName = List<u8>
 
+// A tile as it was when it was inspected. The grid's origin is its south-west cell.
+pub data TileFile { name: FileName, digest: Text, grid: Grid }
+
 // Heights here are in metres.
 pub data Cell {
   height: F64,
@@ -21,16 +24,24 @@ pub foreign type TileSet
 pub port Tiles {
   list_names(folder: grants.Readable) readonly -> List<FileName> fails Unavailable
 
-  // Reads a whole tile, and returns the grid whose origin is its south-west cell.
-  inspect(folder: grants.Readable, name: FileName) readonly -> Grid fails Unavailable
+  // Reads a whole tile without keeping it, so a malformed one crashes the module here, where the
+  // crash has a name and costs no reload.
+  inspect(folder: grants.Readable, name: FileName) readonly -> TileFile fails Unavailable
 
-  TileSet.open(folder: grants.Readable, grid: Grid, names: [FileName]) -> TileSet fails Unavailable
+  // This only notes what to load. A crash in the call that makes a handle can't be caught, so the
+  // minutes of work are left to whichever of `load` and `cells` comes first.
+  TileSet.open(folder: grants.Readable, grid: Grid, files: [TileFile]) -> TileSet
+
+  // Fails if a file no longer matches its digest, since the answers would then differ.
+  TileSet.load(self) readonly fails Unavailable
 
   // Gives none for a cell that's in no tile, or in a void that has no rim.
-  TileSet.cells(self, indexes: [Index]) readonly -> List<Cell?>
-    guarded claim result.size == indexes.size
-    guarded claim every cell in result {
-      if cell is some(found) { is_sound(found) }
+  TileSet.cells(self, indexes: [Index]) readonly -> List<Cell?> fails Unavailable
+    guarded claim if succeeds { result.size == indexes.size }
+    guarded claim if succeeds {
+      every cell in result {
+        if cell is some(found) { is_sound(found) }
+      }
     }
 }
 

@@ -1,0 +1,92 @@
+"""Helpers for the scripts that run the built program, $PROGRAM."""
+import contextlib
+import os
+import signal
+import subprocess
+import tempfile
+import time
+import unittest
+
+NODATA = -9999
+
+
+def tile_text(west, south, side, height_at):
+    """Returns a tile of 1 m cells whose centres are at whole metres."""
+    rows = [
+        " ".join(str(height_at(x, y)) for x in range(west, west + side))
+        for y in reversed(range(south, south + side))
+    ]
+    header = f"ncols {side}\nnrows {side}\nxllcenter {west}\nyllcenter {south}\ncellsize 1\n"
+    return header + "\n".join(rows) + "\n"
+
+
+def children(pid):
+    found = []
+    for thread in os.listdir(f"/proc/{pid}/task"):
+        with contextlib.suppress(FileNotFoundError, ProcessLookupError):  # The thread has ended.
+            with open(f"/proc/{pid}/task/{thread}/children") as file:
+                found += [int(child) for child in file.read().split()]
+    return found
+
+
+class Service:
+    def __init__(self, *arguments):
+        self._log = tempfile.NamedTemporaryFile("r", errors="replace")
+        with open(self._log.name, "w") as log:
+            self.process = subprocess.Popen(
+                [os.environ["PROGRAM"], *arguments],
+                stdin=subprocess.PIPE, stdout=subprocess.PIPE, stderr=log, text=True,
+            )
+
+    def send(self, request):
+        print(request, file=self.process.stdin, flush=True)
+
+    def receive(self):
+        lines = []
+        for line in self.process.stdout:
+            lines.append(line)
+            if line.startswith(("climb", "error")):
+                return "".join(lines)
+        raise AssertionError(f"the program ended: {self.log()}")
+
+    def ask(self, request):
+        self.send(request)
+        return self.receive()
+
+    def log(self):
+        self._log.seek(0)
+        return self._log.read()
+
+    def module_pids(self):
+        """The Python module's process is a grandchild, under the one that restarts it."""
+        return [pid for child in children(self.process.pid) for pid in children(child)]
+
+    def kill_module(self):
+        [pid] = self.module_pids()
+        os.kill(pid, signal.SIGKILL)
+        while pid in self.module_pids():
+            time.sleep(0.01)
+
+    def finish(self):
+        self.process.stdin.close()
+        return self.process.wait(60)
+
+    def close(self):
+        self.process.kill()
+        with self.process, self._log:
+            pass
+
+
+class ServiceTest(unittest.TestCase):
+    def setUp(self):
+        signal.alarm(300)  # A program that stops answering fails the script.
+        self.folder = self.enterContext(tempfile.TemporaryDirectory(dir="."))
+
+    def write(self, name, text):
+        with open(os.path.join(self.folder, name), "w") as file:
+            file.write(text)
+
+    def start(self, *options):
+        service = Service(self.folder, *options)
+        self.addCleanup(service.close)
+        return service
