@@ -1,18 +1,55 @@
-// Writes the answer to a request.
-import ./profile { Profile }
-import ./units { metres }
+// Writes the answer to a request, as a table or as one line of JSON.
+import json { Json }
+import ./profile { Profile, Sample }
+import ./units { Metres, metres }
 
-fn row(cells: [Text]) -> Text { cells.map(cell => " {cell}".pad_start(13)).join("") }
+pub type Format = table | json
 
-pub fn profile_text(profile: Profile) -> Text {
-  var text = "{row(["distance", "x", "y", "height"])}\n"
-  for sample in profile.samples {
-    lengths = [sample.distance, sample.point.x, sample.point.y, sample.ground.height]
-    text.add(row(lengths.map(length => "{metres(length)}")))
-    text.add(if sample.ground.is_filled { " filled\n" } else { "\n" })
+data Row { distance: Metres, x: Metres, y: Metres, height: Metres, filled: Bool }
+data Report is Json { samples: List<Row>, climb: Metres, descent: Metres }
+data ErrorReport is Json { error: Text }
+
+fn row_of(sample: Sample) -> Row {
+  Row {
+    distance: metres(sample.distance),
+    x: metres(sample.point.x),
+    y: metres(sample.point.y),
+    height: metres(sample.ground.height),
+    filled: sample.ground.is_filled,
   }
-
-  text + "climb {metres(profile.climb)} descent {metres(profile.descent)}\n"
 }
 
-pub fn refusal_text(reason: Str) -> Text { "error: {reason}\n" }
+fn report_of(profile: Profile) -> Report {
+  Report {
+    samples: profile.samples.map(row_of),
+    climb: metres(profile.climb),
+    descent: metres(profile.descent),
+  }
+}
+
+fn columns(cells: [Text]) -> Text { cells.map(cell => " {cell}".pad_start(13)).join("") }
+
+fn Report.table(self) -> Text {
+  var text = "{columns(["distance", "x", "y", "height"])}\n"
+  for row in @samples {
+    text.add(columns(["{row.distance}", "{row.x}", "{row.y}", "{row.height}"]))
+    text.add(if row.filled { " filled\n" } else { "\n" })
+  }
+
+  text + "climb {@climb} descent {@descent}\n"
+}
+
+pub fn profile_text(profile: Profile, format: Format) -> Text {
+  report = report_of(profile)
+  match format {
+    :table => report.table()
+    :json => json.encode(report) + "\n"
+  }
+}
+
+pub fn refusal_text(reason: Str, format: Format) -> Text {
+  match format {
+    :table => "error: {reason}\n"
+    :json => json.encode(ErrorReport { error: reason }) + "\n"
+  }
+}

@@ -1,11 +1,11 @@
-// profile FOLDER
+// profile [--json] FOLDER
 //
 // Loads the folder's tiles once, and then answers each request on standard input.
 import cli
 import grants
 import io
 import system
-import ./answer
+import ./answer { Format }
 import ./profile { Profile }
 import ./region { Region }
 import ./request
@@ -18,7 +18,10 @@ const stream_exit_code = 3
 
 // Cuts terrain profiles across the .asc tiles in FOLDER. Reads one request from each line of
 // standard input, in metres: X1 Y1 X2 Y2 SPACING
-data Options { folder: cli.File }
+data Options {
+  folder: cli.File,
+  json: Bool,  // answer each request with one line of JSON
+}
 
 Options is cli.Cli { folder as "FOLDER" }
 
@@ -40,13 +43,13 @@ fn cut_profile(line: [u8], region: Region) -> Profile {
 }
 
 // Answers until the input ends, and returns whether every request was accepted.
-fn serve(region: Region) -> Bool {
+fn serve(region: Region, format: Format) -> Bool {
   var accepted_all = true
   io.each_stdin_line(line => {
     if line.trim().is_empty() { return }
-    text = answer.profile_text(cut_profile(line, region)) catch refusal {
+    text = answer.profile_text(cut_profile(line, region), format) catch refusal {
       accepted_all = false
-      answer.refusal_text(refusal.reason)
+      answer.refusal_text(refusal.reason, format)
     }
 
     io.write_stdout(text)
@@ -62,6 +65,10 @@ fn main() -> u8 {
   }
 
   Log.line("profile: ready, with {region.tile_count} of the folder's tiles")
-  accepted_all = serve(region) catch e { return io.report(stream_exit_code, "profile: {e}") }
+  format: Format = if options.json { :json } else { :table }
+  accepted_all = serve(region, format) catch e {
+    return io.report(stream_exit_code, "profile: {e}")
+  }
+
   if accepted_all { 0 } else { refused_exit_code }
 }

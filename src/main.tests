@@ -39,6 +39,19 @@ test "a bad request is refused, and the next is still answered" with scenarios {
   })
 }
 
+test "with --json, each answer is one line" with scenarios {
+  first = `{"distance":0.000,"x":40.000,"y":10.000,"height":101.000,"filled":false}`
+  last = `{"distance":10.000,"x":40.000,"y":20.000,"height":103.000,"filled":true}`
+  lines = [
+    `{"samples":[` + "{first},{last}" + `],"climb":2.000,"descent":0.000}`,
+    `{"error":"there's no elevation data at -6.000 0.000"}`,
+  ]
+  with_tool(() => {
+    expect run_command("--json testdata/valley", input: "40 10 40 20 25\n-6 0 0 0 1\n")
+      == CommandResult { exit_code: 1, stdout: "{lines.join("\n")}\n", stderr: ready }
+  })
+}
+
 test "garbled and stray tiles are left out" with scenarios {
   warnings = """
     profile: left out e-garbled.asc: 'oops' isn't a number
