@@ -71,3 +71,9 @@ test "a folder with no tiles is refused" with scenarios {
       == CommandResult { exit_code: 2, stderr: "profile: the folder has no usable .asc tiles\n" }
   })
 }
+
+test "--help says what a request is" with scenarios {
+  with_tool(() => {
+    expect run_command("--help").stdout.contains("X1 Y1 X2 Y2 SPACING")
+  })
+}
