@@ -14,3 +14,18 @@
 5. Total climb minus total descent is the last height minus the first.
 6. After a crash, I get the answers that I would have got without it, and never different ones.
 7. A height is marked as filled exactly when a filled cell went into it.
+
+## Other rules
+- Voids, rims and drainage all count diagonal neighbors.
+- A stream that a fill would dam gets a channel through the fill. Measured ground is never changed, so a void's lowest rim cell can still be a low point.
+- Nodata at the region's edge, such as the sea, is filled like any other void. A void that touches no measured cell has no ground.
+- Where tiles share a cell, it gets the mean of their readings, and is a void only if none of them measured it.
+- The region's grid is the one that most tiles are on. A tie goes to the first tile by name.
+- A tile's cellsize has to be a whole number of millimetres, and its heights within 1,000 km of zero. Nodata is -9999 unless its header says otherwise.
+- Hidden files and subfolders aren't read.
+- The ground reaches the outer border of the outermost cells. If any sample has no ground, the whole request is refused.
+- Endpoints are rounded to the millimetre, and must be within 1,000,000 km of zero. A spacing that isn't a whole number of millimetres is refused.
+- Distance is horizontal. Climb and descent count only what the samples show.
+- A line of no length has one sample. A blank request gets no answer.
+- A call to the module is tried three times. After three crashes the request is refused, or at the start the tile is left out, and the next request tries again.
+- The request that follows a crash waits for the reload. Tiles that were added or mended since the start need a restart.
