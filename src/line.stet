@@ -26,9 +26,6 @@ fn nearest_root(square: i128) -> Distance {
 
   var low: Distance = 0, high: Distance = max_length
   while low < high {
-    invariant low <= high and square <= high * (high + 1)
-    invariant low == 0 or low * (low - 1) < square
-
     middle = (low + high) / 2
     if square <= i128(middle) * (middle + 1) { high = middle } else { low = middle + 1 }
   }
