@@ -35,6 +35,8 @@ fn lanes_near(at: Coordinate, origin: Coordinate, cell_size: CellSize) -> List<L
 
 // Returns the cells that count toward a point, with their bilinear weights.
 pub fn Grid.shares(self, point: Point) -> List<Share> {
+  claim result.sum(share => share.weight) == @cell_size * @cell_size
+
   // A point on a row or a column of cell centres, such as an edge that two tiles share, takes
   // nothing from the cells on either side of it.
   claim every share in result, column: Int {
