@@ -1,5 +1,7 @@
 // Works out the ground at a point from the cells around it. All tiles lie on one grid, and nothing
 // here knows which tile a cell came from, so a point on a seam can only have one height.
+part ground_rules
+
 import ./units { Coordinate, Point, max_coordinate }
 
 // A thousand kilometres. Anything beyond that is a damaged number, and not a height.
@@ -13,6 +15,9 @@ type Weight = i128 where 1 <= it <= i128(max_coordinate) * max_coordinate
 pub data Grid { origin: Point, cell_size: CellSize }
 pub data Index { column: Int, row: Int }
 pub data Ground { height: Height, is_filled: Bool }
+
+// The ground of each cell that has any, in all or part of the region.
+pub type Terrain = Map<Index, Ground>
 
 // A column or a row whose centre is less than one cell away. Its nearness is the cell size less
 // that distance.
@@ -36,6 +41,10 @@ fn lanes_near(at: Coordinate, origin: Coordinate, cell_size: CellSize) -> List<L
 // Returns the cells that count toward a point, with their bilinear weights.
 pub fn Grid.shares(self, point: Point) -> List<Share> {
   claim result.sum(share => share.weight) == @cell_size * @cell_size
+  claim result.map(share => share.cell) == @cells_around(point)
+  claim every share in result {
+    share.weight == @weight(share.cell, point) and share.holds_point == @holds(share.cell, point)
+  }
 
   // A point on a row or a column of cell centres, such as an edge that two tiles share, takes
   // nothing from the cells on either side of it.
@@ -67,6 +76,11 @@ data Part { weight: Weight, ground: Ground }
 fn blend(parts: [Part]) -> Ground {
   require 1 <= parts.size <= 4
   claim result.is_filled == parts.any(part => part.ground.is_filled)
+  claim is_nearest_ratio(
+    result.height,
+    parts.sum(part => part.weight * part.ground.height),
+    parts.sum(part => part.weight),
+  )
 
   // Sampling adds no dip or bump of its own.
   claim parts.any(part => part.ground.height <= result.height)
@@ -86,11 +100,27 @@ fn blend(parts: [Part]) -> Ground {
 
 // Returns none if the point isn't inside or on the border of one of these cells. In the outer half
 // of a cell at the region's edge, the height comes from just the cells that exist.
-pub fn Grid.ground_at(self, point: Point, cells: Map<Index, Ground>) -> Ground? {
+pub fn Grid.ground_at(self, point: Point, cells: Terrain) -> Ground? {
+  claim (result is not none) == @has_ground(point, cells)
+  claim if result is some(ground) { @is_ground_at(point, cells, ground) }
+
   shares = @shares(point)
   if not shares.any(share => share.holds_point and cells.has(share.cell)) { return none }
-  blend(shares.filter_map(share => Part {
-    weight: share.weight,
-    ground: try cells.get(share.cell),
-  }))
+  parts =
+    shares.filter_map(share => Part { weight: share.weight, ground: try cells.get(share.cell) })
+
+  spec around = @cells_around(point)
+  prove parts.sum(part => part.weight)
+    == shares.sum(share => if cells.has(share.cell) { share.weight } else { 0 })
+  prove parts.sum(part => part.weight * part.ground.height)
+    == shares.sum(share => share.weight * (cells.get(share.cell)?.height else 0))
+  prove parts.any(part => part.ground.is_filled)
+    == shares.any(share => cells.get(share.cell)?.is_filled == true)
+  prove parts.sum(part => part.weight)
+    == around.sum(cell => if cells.has(cell) { @weight(cell, point) } else { 0 })
+  prove parts.sum(part => part.weight * part.ground.height)
+    == around.sum(cell => @weight(cell, point) * (cells.get(cell)?.height else 0))
+  prove parts.any(part => part.ground.is_filled)
+    == around.any(cell => cells.get(cell)?.is_filled == true)
+  blend(parts)
 }
