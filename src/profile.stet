@@ -1,5 +1,5 @@
 // Cuts a profile: the ground at each sample of a line, with the total climb and descent.
-import ./grid { Grid, Ground, Index }
+import ./grid { Grid, Ground, Index, Terrain, far_cells_dont_matter }
 import ./line { Distance, Line, are_spaced }
 import ./request { Request }
 import ./units { Point }
@@ -48,20 +48,41 @@ pub type CutError = too_many_samples(Int) | no_ground(Point)
 
 // Returns each cell that counts toward the samples at these distances, once.
 fn cells_for(line: Line, distances: [Distance], grid: Grid) -> List<Index> {
+  claim every distance in distances {
+    every cell in grid.cells_around(line.point_at(distance)) { result.has(cell) }
+  }
+
   var cells = Set<Index>()
-  for distance in distances {
-    for share in grid.shares(line.point_at(distance)) { cells.add(share.cell) }
+  for index, distance in distances {
+    invariant every earlier in distances[..index] {
+      every cell in grid.cells_around(line.point_at(earlier)) { cells.has(cell) }
+    }
+
+    shares = grid.shares(line.point_at(distance))
+    spec before = cells
+    for at, share in shares {
+      invariant every cell in before { cells.has(cell) }
+      invariant every done in shares[..at] { cells.has(done.cell) }
+
+      cells.add(share.cell)
+    }
   }
 
   cells.keys()
 }
 
+// This only exists because a claim can't name the calls of a parameter.
+fn fetch<E>(cells: [Index], look_up: fn([Index]) -> Terrain fails E) -> Terrain { look_up(cells) }
+
+// Says that every look-up so far has agreed with this terrain.
+spec fn was_fetched_from(terrain: Terrain) -> Bool {
+  every fetch(cells, _) returned found {
+    every cell in cells { found.get(cell) == terrain.get(cell) }
+  }
+}
+
 // `look_up` returns the ground of each of the given cells that has any.
-pub fn cut<E>(
-  request: Request,
-  grid: Grid,
-  look_up: fn([Index]) -> Map<Index, Ground> fails E,
-) -> Profile {
+pub fn cut<E>(request: Request, grid: Grid, look_up: fn([Index]) -> Terrain fails E) -> Profile {
   claim if succeeds {
     are_spaced(
       result.samples.map(sample => sample.distance),
@@ -76,23 +97,69 @@ pub fn cut<E>(
     }
   }
 
+  claim if succeeds {
+    every terrain: Terrain {
+      if was_fetched_from(terrain) {
+        every sample in result.samples { grid.is_ground_at(sample.point, terrain, sample.ground) }
+      }
+    }
+  }
+
+  // A request is only refused for a reason.
+  claim if fails {
+    asked = Line(request.start, request.end)
+    asked.sample_count(request.spacing) > max_samples or fetch failed _ or every terrain: Terrain {
+      if was_fetched_from(terrain) {
+        any distance in asked.distances(request.spacing) {
+          not grid.has_ground(asked.point_at(distance), terrain)
+        }
+      }
+    }
+  }
+
   line = Line(request.start, request.end)
   count = line.sample_count(request.spacing)
   if count > max_samples { fail CutError.too_many_samples(count) }
 
   distances = line.distances(request.spacing)
-  var profile = Profile {}, cells = Map<Index, Ground>()
+  var profile = Profile {}, cells = Terrain()
   for index, distance in distances {
     invariant profile.samples.size == index
     invariant every at, sample in profile.samples {
       sample.distance == distances[at] and sample.point == line.point_at(sample.distance)
     }
 
+    invariant every terrain: Terrain {
+      if was_fetched_from(terrain) {
+        every sample in profile.samples { grid.is_ground_at(sample.point, terrain, sample.ground) }
+      }
+    }
+
+    invariant every terrain: Terrain {
+      if was_fetched_from(terrain) {
+        every at in index..min(index.round_up(batch_size), distances.size) {
+          every cell in grid.cells_around(line.point_at(distances[at])) {
+            cells.get(cell) == terrain.get(cell)
+          }
+        }
+      }
+    }
+
     if index % batch_size == 0 {
-      cells = look_up(cells_for(line, distances[index..].first_items(batch_size), grid))
+      cells = fetch(cells_for(line, distances[index..].first_items(batch_size), grid), look_up)
     }
 
     point = line.point_at(distance)
+    prove every terrain: Terrain {
+      if was_fetched_from(terrain) {
+        grid.has_ground(point, terrain) == grid.has_ground(point, cells) and every ground: Ground {
+          grid.is_ground_at(point, terrain, ground) == grid.is_ground_at(point, cells, ground)
+        }
+      }
+    } by {
+      far_cells_dont_matter(grid, point, cells, terrain)
+    }
+
     ground = grid.ground_at(point, cells) else fail CutError.no_ground(point)
     profile.add(Sample { distance, point, ground })
   }
