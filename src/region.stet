@@ -76,7 +76,7 @@ pub fn Region.load(folder: grants.Readable) -> Region {
 }
 
 fn ground_of(cell: Cell) -> Ground {
-  height = units.to_millimetres(cell.height) else panic("the module refuses impossible heights")
+  height = cell.millimetres() else panic("the port's claim has checked the height")
   Ground { height, is_filled: cell.is_filled }
 }
 

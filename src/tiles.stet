@@ -1,6 +1,7 @@
 // The way in to the old Python module, legacy/demtiles.py. tiles.py answers the port.
 import grants
-import ./grid { Grid, Index }
+import ./grid { Grid, Height, Index }
+import ./units
 
 // A file's name needn't be UTF-8.
 pub type FileName = List<u8>
@@ -45,8 +46,11 @@ pub port Tiles {
     }
 }
 
+// Returns none if the height isn't finite, or is one that no ground has.
+pub fn Cell.millimetres(self) -> Height? { Height.of(try units.to_millimetres(@height)) }
+
 fn is_sound(cell: Cell) -> Bool {
-  cell.height.is_finite()
+  cell.millimetres() is not none
     and cell.is_filled == cell.is_void
     and (not cell.is_filled or (cell.floor is some(floor) and cell.height >= floor))
 }

@@ -9,3 +9,8 @@ test "a cell has to be finite, match the void mask and not be below its rim" {
   expect not is_sound(Cell { ..filled, floor: 5.001 })
   expect not is_sound(Cell { ..filled, floor: none })
 }
+
+test "a height has to be within 1,000 km of zero, once it's rounded" {
+  expect is_sound(Cell { ..measured, height: each(-1e6, 5e-324, 1e6, 1_000_000.000_000_1) })
+  expect not is_sound(Cell { ..measured, height: each(-1_000_000.001, 1_000_000.001, -3.4e38) })
+}
