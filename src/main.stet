@@ -7,7 +7,7 @@ import io
 import system
 import ./answer { Format }
 import ./profile { Profile }
-import ./region { Region }
+import ./region { Region, matches_module }
 import ./request
 import ./tiles
 import ./units { metres }
@@ -28,7 +28,16 @@ Options is cli.Cli { folder as "FOLDER" }
 type Refusal { reason: Text }
 
 fn cut_profile(line: [u8], region: Region) -> Profile {
-  profile.cut(request.parse(line), region.grid, cells => region.look_up(cells)) catch e {
+  // These, and the closure's claim, tie what `cut` promises to this request and to the module.
+  claim before profile.cut(asked, grid, _) { request.parse(line) == asked and grid == region.grid }
+  claim if succeeds { profile.cut returned result }
+  claim if fails { request.parse failed _ or profile.cut failed _ }
+
+  profile.cut(request.parse(line), region.grid, cells => {
+    claim if succeeds { matches_module(result, cells) }
+
+    region.look_up(cells)
+  }) catch e {
     reason = match e {
       tiles.Unavailable(problem) => problem.reason
       request.BadRequest(mistake) => "{mistake.message}"
