@@ -19,7 +19,19 @@ fn row_of(sample: Sample) -> Row {
   }
 }
 
+spec fn shows(row: Row, sample: Sample) -> Bool {
+  row.distance.units == sample.distance
+    and row.x.units == sample.point.x
+    and row.y.units == sample.point.y
+    and row.height.units == sample.ground.height
+    and row.filled == sample.ground.is_filled
+}
+
 fn report_of(profile: Profile) -> Report {
+  claim result.climb.units == profile.climb and result.descent.units == profile.descent
+  claim result.samples.size == profile.samples.size
+  claim every at, row in result.samples { shows(row, profile.samples[at]) }
+
   Report {
     samples: profile.samples.map(row_of),
     climb: metres(profile.climb),

@@ -71,6 +71,22 @@ class Profiles(ServiceTest):
             from_east = ask_json(service, f"8 2 4 {y} 1")["samples"][-1]
             self.assertEqual(from_west["height"], from_east["height"])
 
+    def test_the_table_says_what_the_json_does(self):
+        # The widest numbers overflow their columns, and still mustn't run together.
+        west = -999_999_990
+        heights = [-1e6, NODATA, -0.001, 0, 0.001, 1e6, 12.345]
+        self.write("a.asc", tile_text(west, west, 9, lambda x, y: heights[(x + 3 * y) % 7]))
+        request = f"{west} {west} {west + 8} {west + 7} 0.05"
+        answer = ask_json(self.start("--json"), request)
+        heading, *rows, totals = [line.split() for line in self.start().ask(request).splitlines()]
+
+        self.assertEqual(rows, [
+            [str(sample[column]) for column in heading] + ["filled"] * sample["filled"]
+            for sample in answer["samples"]
+        ])
+        self.assertEqual(totals, ["climb", str(answer["climb"]), "descent", str(answer["descent"])])
+        self.assertEqual({len(row) for row in rows}, {4, 5})
+
     def test_tiles_that_only_touch_have_no_gap(self):
         self.write("west.asc", tile_text(0, 0, 2, lambda x, y: 10))
         self.write(os.fsdecode(b"\xe9ast.ASC"), tile_text(2, 0, 2, lambda x, y: 20))
