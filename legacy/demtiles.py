@@ -12,6 +12,7 @@ import math
 import os
 from array import array
 from collections import namedtuple
+from decimal import Decimal
 
 MAX_HEIGHT = 1e6
 MAX_COORDINATE = 10**12
@@ -132,7 +133,7 @@ class Region:
         """x and y are the centre of cell (0, 0)."""
         self._x, self._y, self._cell_size = x, y, cell_size
         self._chunks = {}
-        self._reading_counts = {}  # for the cells that more than one tile has measured
+        self._readings = {}  # for the cells that more than one tile has measured
 
     def mask(self, cell):
         chunk, at = self._find(cell)
@@ -233,8 +234,16 @@ class Region:
                 chunk.heights[at] = height
             elif not math.isnan(height):
                 cell = (column + at - start, row)
-                count = self._reading_counts[cell] = self._reading_counts.get(cell, 1) + 1
-                chunk.heights[at] += (height - chunk.heights[at]) / count
+                self._readings[cell] = self._readings.get(cell, (chunk.heights[at],)) + (height,)
+                chunk.heights[at] = _mean(self._readings[cell])
+
+
+def _mean(readings):
+    """Works in decimal, as the tiles do. In binary, the mean of 0.1 and 0.2 is just above 0.15, so
+    a level valley floor would seem to drain backward, and a fill could dam it."""
+    if min(readings) == max(readings):
+        return readings[0]
+    return float(sum(Decimal(repr(reading)) for reading in readings) / len(readings))
 
 
 def _neighbors(cell):

@@ -1,11 +1,13 @@
 """Helpers for the scripts that run the built program, $PROGRAM."""
 import contextlib
+import json
 import os
 import signal
 import subprocess
 import tempfile
 import time
 import unittest
+from decimal import Decimal
 
 NODATA = -9999
 
@@ -52,6 +54,10 @@ class Service:
     def ask(self, request):
         self.send(request)
         return self.receive()
+
+    def ask_json(self, request):
+        self.send(request)
+        return json.loads(self.process.stdout.readline(), parse_float=Decimal)
 
     def log(self):
         self._log.seek(0)

@@ -10,6 +10,7 @@ sys.dont_write_bytecode = True
 sys.path.insert(0, os.path.join(os.path.dirname(os.path.abspath(__file__)), "..", "legacy"))
 
 from demtiles import MEASURED, OUTSIDE, VOID, Region, TileError, parse_tile
+from drainage import catchment, rim_drains, voids
 
 N = -9999
 GOOD = "ncols 2\nnrows 2\nxllcorner 10\nyllcorner -20\ncellsize 2\n1 2\n3 -9999\n"
@@ -53,22 +54,6 @@ def random_regions():
             for x, y in corners for c in range(side) for r in range(side)
         }
         yield seed, ground, filled(*[cut_tile(ground, x, y, side) for x, y in corners])
-
-
-def around(cells, ground):
-    near = {(c + east, r + north) for c, r in cells for east in (-1, 0, 1) for north in (-1, 0, 1)}
-    return near & ground.keys()
-
-
-def voids(ground):
-    """Yields each void and its rim, slowly and plainly."""
-    nodata = {cell for cell, height in ground.items() if height == N}
-    while nodata:
-        void = {min(nodata)}
-        while (grown := around(void, ground) & nodata) != void:
-            void = grown
-        nodata -= void
-        yield void, around(void, ground) - void
 
 
 class Reading(unittest.TestCase):
@@ -159,44 +144,24 @@ class Filling(unittest.TestCase):
         self.assertTrue(math.isnan(region.height((9, 9))))
 
 
-def catchment(ends, cells, ground, region):
-    """Returns those of `cells` from which water can reach one of `ends` without ever rising."""
-    reached, pending = set(ends), list(ends)
-    while pending:
-        below = pending.pop()
-        for cell in (around([below], ground) & cells) - reached:
-            if region.height(cell) >= region.height(below):
-                reached.add(cell)
-                pending.append(cell)
-    return reached
-
-
 class Draining(unittest.TestCase):
     def test_a_void_has_no_hollow_inside(self):
         for seed, ground, region in random_regions():
             for void, rim in voids(ground):
                 if rim:
-                    self.assertEqual(catchment(rim, void, ground, region), void | rim, seed)
+                    self.assertEqual(catchment(rim, void, ground, region.height), void | rim, seed)
 
     def test_water_on_the_rim_runs_away_or_gathers_at_one_lowest_cell(self):
         for seed, ground, region in random_regions():
             for void, rim in voids(ground):
-                exits = {
-                    cell for cell in rim
-                    if any(N != ground[other] < ground[cell] for other in around([cell], ground) - rim)
-                }
-                floor = min((ground[cell] for cell in rim), default=None)
-                self.assertTrue(not rim or any(
-                    catchment(exits | {lowest}, void | rim, ground, region) == void | rim
-                    for lowest in rim if ground[lowest] == floor
-                ), seed)
+                self.assertTrue(not rim or rim_drains(void, rim, ground, region.height), seed)
 
     def test_a_void_across_a_valley_doesnt_dam_it(self):
         for fall in [0, 0.1]:
             ground = {(c, r): 10 * abs(r - 4) - fall * c for c in range(9) for r in range(9)}
             ground |= {(c, r): N for c in range(2, 7) for r in range(2, 7)}
             region = filled(cut_tile(ground, 0, 0, 9))
-            self.assertIn((0, 4), catchment([(8, 4)], ground.keys(), ground, region))
+            self.assertIn((0, 4), catchment([(8, 4)], ground.keys(), ground, region.height))
 
 
 if __name__ == "__main__":

@@ -1,6 +1,5 @@
 #!/usr/bin/env python3
 """Compares the built program's answers with a plain model, and runs the largest request."""
-import json
 import math
 import os
 import random
@@ -10,11 +9,6 @@ from decimal import Decimal
 
 sys.dont_write_bytecode = True
 from harness import NODATA, ServiceTest, tile_text
-
-
-def ask_json(service, request):
-    service.send(request)
-    return json.loads(service.process.stdout.readline(), parse_float=Decimal)
 
 
 class Profiles(ServiceTest):
@@ -38,7 +32,7 @@ class Profiles(ServiceTest):
             # Many lines end on a seam or run along one.
             ends = [Decimal(rng.choice([0, rng.randint(-10000, 10000)])) / 1000 for _ in range(4)]
             spacing = Decimal(rng.randint(50, 4000)) / 1000
-            answer = ask_json(service, " ".join(map(str, ends + [spacing])))
+            answer = service.ask_json(" ".join(map(str, ends + [spacing])))
             self.check_totals(answer)
 
             x1, y1, x2, y2 = ends
@@ -67,8 +61,8 @@ class Profiles(ServiceTest):
         service = self.start("--json")
         for tenths in range(41):
             y = tenths / 10
-            from_west = ask_json(service, f"0 2 4 {y} 1")["samples"][-1]
-            from_east = ask_json(service, f"8 2 4 {y} 1")["samples"][-1]
+            from_west = service.ask_json(f"0 2 4 {y} 1")["samples"][-1]
+            from_east = service.ask_json(f"8 2 4 {y} 1")["samples"][-1]
             self.assertEqual(from_west["height"], from_east["height"])
 
     def test_the_table_says_what_the_json_does(self):
@@ -77,7 +71,7 @@ class Profiles(ServiceTest):
         heights = [-1e6, NODATA, -0.001, 0, 0.001, 1e6, 12.345]
         self.write("a.asc", tile_text(west, west, 9, lambda x, y: heights[(x + 3 * y) % 7]))
         request = f"{west} {west} {west + 8} {west + 7} 0.05"
-        answer = ask_json(self.start("--json"), request)
+        answer = self.start("--json").ask_json(request)
         heading, *rows, totals = [line.split() for line in self.start().ask(request).splitlines()]
 
         self.assertEqual(rows, [
@@ -90,12 +84,12 @@ class Profiles(ServiceTest):
     def test_tiles_that_only_touch_have_no_gap(self):
         self.write("west.asc", tile_text(0, 0, 2, lambda x, y: 10))
         self.write(os.fsdecode(b"\xe9ast.ASC"), tile_text(2, 0, 2, lambda x, y: 20))
-        answer = ask_json(self.start("--json"), "-0.5 0 3.5 0 1")
+        answer = self.start("--json").ask_json("-0.5 0 3.5 0 1")
         self.assertEqual([sample["height"] for sample in answer["samples"]], [10, 10, 15, 20, 20])
 
     def test_the_largest_request(self):
         self.write("a.asc", tile_text(0, 0, 1001, lambda x, y: NODATA if x % 50 == 9 else x % 90))
-        answer = ask_json(self.start("--json"), "0 0.5 999.999 0.5 0.001")
+        answer = self.start("--json").ask_json("0 0.5 999.999 0.5 0.001")
         self.assertEqual(len(answer["samples"]), 1_000_000)
         self.check_totals(answer)
 

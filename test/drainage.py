@@ -1,0 +1,46 @@
+"""Finds voids, rims and catchments slowly and plainly. It shares no code with the module.
+
+A cell is a (column, row) pair, and `ground` maps each cell to its height or NODATA.
+"""
+from harness import NODATA
+
+
+def around(cells, ground):
+    near = {(c + east, r + north) for c, r in cells for east in (-1, 0, 1) for north in (-1, 0, 1)}
+    return near & ground.keys()
+
+
+def voids(ground):
+    """Yields each void and its rim."""
+    nodata = {cell for cell, height in ground.items() if height == NODATA}
+    while nodata:
+        void = {min(nodata)}
+        while (grown := around(void, ground) & nodata) != void:
+            void = grown
+        nodata -= void
+        yield void, around(void, ground) - void
+
+
+def catchment(ends, cells, ground, height_of):
+    """Returns those of `cells` from which water can reach one of `ends` without ever rising."""
+    reached, pending = set(ends), list(ends)
+    while pending:
+        below = pending.pop()
+        for cell in (around([below], ground) & cells) - reached:
+            if height_of(cell) >= height_of(below):
+                reached.add(cell)
+                pending.append(cell)
+    return reached
+
+
+def rim_drains(void, rim, ground, height_of):
+    """Says that all the water in a void or on its rim runs away, or gathers at one lowest cell."""
+    exits = {
+        cell for cell in rim
+        if any(NODATA != ground[other] < ground[cell] for other in around([cell], ground) - rim)
+    }
+    floor = min(ground[cell] for cell in rim)
+    return any(
+        catchment(exits | {lowest}, void | rim, ground, height_of) == void | rim
+        for lowest in rim if ground[lowest] == floor
+    )
