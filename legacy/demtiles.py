@@ -254,7 +254,7 @@ def _neighbors(cell):
 def _interpolate(void, rim):
     """Gives each cell the mean of the rim cells that it sees in eight directions, weighted by
     nearness. That continues an even slope exactly. A cell that sees none gets the lowest height."""
-    floor = min(rim.values())
+    floor, ceiling = min(rim.values()), max(rim.values())
     rises, weights = dict.fromkeys(void, 0.0), dict.fromkeys(void, 0.0)
     for (column, row), height in sorted(rim.items()):
         for east, north in STEPS:
@@ -266,7 +266,10 @@ def _interpolate(void, rim):
                 weights[cell] += 1 / distance
                 cell = (cell[0] + east, cell[1] + north)
                 distance += step
-    return {cell: floor + rises[cell] / weights[cell] if weights[cell] else floor for cell in void}
+    return {
+        cell: min(floor + rises[cell] / weights[cell], ceiling) if weights[cell] else floor
+        for cell in void
+    }
 
 
 def _breach_dams(fill, rim, trapped):

@@ -121,7 +121,7 @@ class Filling(unittest.TestCase):
                     self.assertEqual(region.floor(cell), min(heights, default=None), seed)
                     if rim:
                         self.assertGreaterEqual(region.height(cell), min(heights), seed)
-                        self.assertLessEqual(region.height(cell), max(heights) + 1e-9, seed)
+                        self.assertLessEqual(region.height(cell), max(heights), seed)
 
     def test_measured_ground_is_left_alone(self):
         for seed, ground, region in random_regions():

@@ -107,7 +107,8 @@ class Fills(ServiceTest):
         return heights
 
     def test_rough_ground_is_filled_from_its_rim_and_has_no_new_pit(self):
-        islands = [rough_island(island) for island in range(ISLANDS)]
+        # In island 3890, rounding once printed a fill a millimetre above its whole rim.
+        islands = [rough_island(island) for island in [*range(ISLANDS), 3890]]
         service = self.start_on(islands)
         for island, tiles in enumerate(islands):
             ground = joined(tiles)
