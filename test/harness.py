@@ -1,7 +1,9 @@
 """Helpers for the scripts that run the built program, $PROGRAM."""
 import contextlib
+import glob
 import json
 import os
+import shutil
 import signal
 import subprocess
 import tempfile
@@ -22,6 +24,10 @@ def tile_text(west, south, side, height_at):
     return header + "\n".join(rows) + "\n"
 
 
+def rough(x, y):
+    return NODATA if (x * x + 3 * y) % 7 < 3 else (x * 37 + y * y * 11) % 101 / 7
+
+
 def children(pid):
     found = []
     for thread in os.listdir(f"/proc/{pid}/task"):
@@ -32,12 +38,11 @@ def children(pid):
 
 
 class Service:
-    def __init__(self, *arguments):
+    def __init__(self, *command):
         self._log = tempfile.NamedTemporaryFile("r", errors="replace")
         with open(self._log.name, "w") as log:
             self.process = subprocess.Popen(
-                [os.environ["PROGRAM"], *arguments],
-                stdin=subprocess.PIPE, stdout=subprocess.PIPE, stderr=log, text=True,
+                command, stdin=subprocess.PIPE, stdout=subprocess.PIPE, stderr=log, text=True,
             )
 
     def send(self, request):
@@ -87,12 +92,24 @@ class ServiceTest(unittest.TestCase):
     def setUp(self):
         signal.alarm(300)  # A program that stops answering fails the script.
         self.folder = self.enterContext(tempfile.TemporaryDirectory(dir="."))
+        self.program = os.environ["PROGRAM"]
+
+    def rig_module(self, code):
+        """From now on, runs a copy of the build that has `code` added to the end of demtiles.py."""
+        copy = os.path.abspath(self.enterContext(tempfile.TemporaryDirectory(dir=".")))
+        program = shutil.copy(self.program, copy)
+        shutil.copytree(f"{self.program}.foreign", f"{program}.foreign", symlinks=True)
+        [module] = glob.glob(f"{glob.escape(copy)}/**/demtiles.py", recursive=True)
+        shutil.rmtree(f"{os.path.dirname(module)}/__pycache__", ignore_errors=True)
+        with open(module, "a") as file:
+            file.write(code)
+        self.program = program
 
     def write(self, name, text):
         with open(os.path.join(self.folder, name), "w") as file:
             file.write(text)
 
     def start(self, *options):
-        service = Service(self.folder, *options)
+        service = Service(self.program, self.folder, *options)
         self.addCleanup(service.close)
         return service

@@ -6,13 +6,9 @@ import time
 import unittest
 
 sys.dont_write_bytecode = True
-from harness import NODATA, ServiceTest, tile_text
+from harness import NODATA, ServiceTest, rough, tile_text
 
 REQUESTS = ["0 0 40 20 0.7", "20 0 20 20 1", "40 3 0 17.5 2.5", "0 0 50 0 1"]
-
-
-def rough(x, y):
-    return NODATA if (x * x + 3 * y) % 7 < 3 else (x * 37 + y * y * 11) % 101 / 7
 
 
 def has_used_cpu(pid, seconds):
