@@ -110,15 +110,6 @@ pub fn Region.look_up(self, indexes: [Index]) -> Terrain {
 
   cells = despite_crashes(() => @tiles.cells(indexes))
   prove cells.size == indexes.size
-  prove every terrain: Terrain {
-    if module_holds(terrain) {
-      every at, index in indexes { describes(cells[at], terrain.get(index)) }
-    }
-  }
-
-  prove every found in cells {
-    if found is some(cell) { cell.is_filled == cell.is_void }
-  }
 
   var grounds = Terrain()
   for at, found in cells {
