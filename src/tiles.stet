@@ -49,8 +49,11 @@ pub port Tiles {
 // Returns none if the height isn't finite, or is one that no ground has.
 pub fn Cell.millimetres(self) -> Height? { Height.of(try units.to_millimetres(@height)) }
 
+// Anything nearer to zero rounds to a Height. Comparing with this is much quicker than rounding.
+const height_limit = 1_000_000.000_5
+
 fn is_sound(cell: Cell) -> Bool {
-  cell.millimetres() is not none
+  cell.height.abs() < height_limit
     and cell.is_filled == cell.is_void
     and (not cell.is_filled or (cell.floor is some(floor) and cell.height >= floor))
 }
