@@ -3,6 +3,7 @@
 ## Open questions
 - **How low may filled ground be?** SPEC.md opens with "never sits below any neighbor", but its rule is "never lower than the lowest valid cell on its void's rim". Taken literally, the first would raise a void on a hillside to the height of its top edge, and would dam every valley. The program follows the rule, and reads the opening as "never below all of its neighbors".
 - **Is the rim rule enough?** It doesn't rule out pits by itself: a fill can obey it and still have a hollow inside, or dam a stream. So "filling never creates a pit" is kept as a rule of its own.
+- **May a fill deepen a pit that the survey already has?** Today it may. If a measured dip lies just upstream of a void, the water is taken to end there, and the fill gets no channel. In one trial, a dip of 1 cm in a level valley ended up behind a fill 18 m high. Noisy surveys have many such dips. Cutting a channel for each would also cut through a ridge that has a real pond beside it, so a mend needs a depth below which a dip counts as noise.
 - **What if a tile's file changes before a reload?** The old answers can't be had from the folder then. The program refuses to answer until the file is put back, and doesn't answer from different ground.
 - **What format are the tiles?** SPEC.md doesn't say. They're ESRI ASCII grids, in metres.
 
@@ -17,12 +18,12 @@
 
 ## Other rules
 - Voids, rims and drainage all count diagonal neighbors.
-- A stream that a fill would dam gets a channel through the fill. Measured ground is never changed, so a void's lowest rim cell can still be a low point.
+- A stream that a fill would dam gets a channel through the fill, unless it ends in a measured dip first. Measured ground is never changed, so a void's lowest rim cell can still be a low point.
 - Nodata at the region's edge, such as the sea, is filled like any other void. A void that touches no measured cell has no ground.
 - Where tiles share a cell, it gets the mean of their readings, and is a void only if none of them measured it.
 - The region's grid is the one that most tiles are on. A tie goes to the first tile by name.
 - A tile's cellsize has to be a whole number of millimetres, and its heights within 1,000 km of zero. Nodata is -9999 unless its header says otherwise.
-- Hidden files and subfolders aren't read.
+- Hidden files and subfolders aren't read. A tile that's a link to a file of yours outside the folder is left out.
 - The ground reaches the outer border of the outermost cells. If any sample has no ground, the whole request is refused.
 - Endpoints are rounded to the millimetre, and must be within 1,000,000 km of zero. A spacing that isn't a whole number of millimetres is refused.
 - Distance is horizontal. Climb and descent count only what the samples show.

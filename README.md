@@ -1,5 +1,5 @@
 # Elevation tile profile cutter
-Cuts ground profiles along lines across a folder of elevation tiles. An old Python module, legacy/demtiles.py, reads the tiles and fills their voids. This command keeps it loaded between requests, in a sandbox where the only files of yours that it can read are the tiles' folder, and reloads it if it crashes.
+Cuts ground profiles along lines across a folder of elevation tiles. An old Python module, legacy/demtiles.py, reads the tiles and fills their voids. This command keeps it loaded between requests, in a sandbox, and reloads it if it crashes. The module can read the tiles' folder, its own code and the system's programs and libraries, such as all of /usr. It can't read your other files, or change any.
 
 ## Running it
 Build it with `stet build`, which needs Python 3.11 or later and a C compiler. Keep tmp/main.foreign beside the program.
@@ -35,10 +35,19 @@ Heights are interpolated between the cells' centres. A void is filled from its r
 ## How far it's checked
 **Proved,** of every profile that's cut:
 - Its samples start at one endpoint and end at the other, and their distances are exact multiples of the spacing, apart from the last. The line's length and each position are rounded to the millimetre.
+- Each height is the bilinear mean of the cells around its point, to the nearest millimetre, and so lies between their lowest and highest. It's marked as filled exactly when the module's mask has a void in one of them.
+- A point has one height and one mark, whichever line it's on. On a row or column of cell centres, such as a shared edge, they depend on no cell to either side.
 - Its climb is the sum of its rises, and climb minus descent is the last height minus the first.
+- The rows and totals that go to be printed are the profile's.
 
-Two things are proved about interpolation. A point on a row or column of cell centres, such as a shared edge, draws on no cells to either side. And a blend of cells lies between their lowest and highest, and is marked as filled exactly when one of them is.
+It's also proved that a well-formed request is only refused if it has too many samples, a sample has no ground, or looking up its cells fails.
 
-**Checked on every call** to the Python module: each height is finite, a cell is marked as filled exactly when the survey had nodata there, and a filled cell isn't below the lowest rim height that the module reports for it. A reload checks each file's SHA-256 against the one from the start.
+The proofs stop at the module. They take its cells as they come, and suppose that it always says the same of a cell. Given that, a crash part-way through a request can't change a height. They start from a request that's been read, and end before the answer is turned into text.
 
-**Only tested:** everything in Python, which includes finding the rim, leaving no pits and giving a seam's cells one height. So are reading requests, the interpolation's weights, fetching the right cells, printing, and getting the same answers after a crash, for which the tests kill the real module.
+**Checked on every call** to the module: each height is finite and within 1,000 km of zero, a cell is marked as filled exactly where the module's mask has a void, and a filled cell isn't below the lowest rim height that the module reports for it. An answer that fails counts as a crash. The mask and the rim height are the module's own word, so this wouldn't catch a module that's wrong about those too. A reload checks each file's SHA-256 against the one from the start.
+
+**Only tested:**
+- Everything in Python, which includes finding voids and rims, leaving no pits and giving a shared cell one height. test/test_fills.py holds the printed heights and marks to voids and rims that it works out from the tiles, on a thousand small regions whose tiles disagree where they overlap.
+- That the module says the same after a crash. The tests kill the real one while it's idle, while it loads, and in each batch of a long request.
+- The sandbox. test/test_sandbox.py has the module try to read files outside the folder and change those in it, before and after a crash.
+- Reading requests, choosing the tiles, and writing the table and the JSON.

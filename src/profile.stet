@@ -97,6 +97,8 @@ pub fn cut<E>(request: Request, grid: Grid, look_up: fn([Index]) -> Terrain fail
     }
   }
 
+  // Each sample has the ground that the whole terrain gives its point, however it's cut into
+  // batches.
   claim if succeeds {
     every terrain: Terrain {
       if was_fetched_from(terrain) {
@@ -135,6 +137,7 @@ pub fn cut<E>(request: Request, grid: Grid, look_up: fn([Index]) -> Terrain fail
       }
     }
 
+    // `cells` is right for the rest of this batch.
     invariant every terrain: Terrain {
       if was_fetched_from(terrain) {
         every at in index..min(index.round_up(batch_size), distances.size) {
