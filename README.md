@@ -42,7 +42,7 @@ Heights are interpolated between the cells' centres. A void is filled from its r
 
 It's also proved that a well-formed request is only refused if it has too many samples, a sample has no ground, or looking up its cells fails.
 
-The proofs stop at the module. They take its cells as they come, and suppose that it always says the same of a cell. Given that, a crash part-way through a request can't change a height. They start from a request that's been read, and end before the answer is turned into text.
+The proofs stop at the module. They take its cells as they come, once rounded to the millimetre, and suppose that it always says the same of a cell. Given that, a crash part-way through a request can't change a height. They start from a request that's been read, and end before the answer is turned into text.
 
 **Checked on every call** to the module: each height is finite and within 1,000 km of zero, a cell is marked as filled exactly where the module's mask has a void, and a filled cell isn't below the lowest rim height that the module reports for it. An answer that fails counts as a crash. The mask and the rim height are the module's own word, so this wouldn't catch a module that's wrong about those too. A reload checks each file's SHA-256 against the one from the start.
 
@@ -50,4 +50,4 @@ The proofs stop at the module. They take its cells as they come, and suppose tha
 - Everything in Python, which includes finding voids and rims, leaving no pits and giving a shared cell one height. test/test_fills.py holds the printed heights and marks to voids and rims that it works out from the tiles, on a thousand small regions whose tiles disagree where they overlap.
 - That the module says the same after a crash. The tests kill the real one while it's idle, while it loads, and in each batch of a long request.
 - The sandbox. test/test_sandbox.py has the module try to read files outside the folder and change those in it, before and after a crash.
-- Reading requests, choosing the tiles, and writing the table and the JSON.
+- Reading requests, choosing the tiles, rounding the module's heights to millimetres, and writing the table and the JSON.
