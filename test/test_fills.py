@@ -153,6 +153,27 @@ class Fills(ServiceTest):
         self.write("b.asc", tile_text(6, 0, 7, valley("0.2")))
         self.assertEqual(self.start("--json").ask_json("0 3 12 3 1")["climb"], 0)
 
+    def climb_down_valley(self, floor):
+        """Returns the climb along a valley that runs east. A void covers the floor where it's None."""
+        def height_at(x, y):
+            if floor[x] is None:
+                return NODATA if abs(y - 5) <= 2 else 10 * abs(y - 5)
+            return floor[x] + 10 * abs(y - 5)
+
+        self.write("a.asc", tile_text(0, 0, 11, height_at))
+        return self.start("--json").ask_json("0 5 10 5 1")["climb"]
+
+    def test_a_void_at_the_edge_doesnt_dam_a_stream_that_leaves_the_region(self):
+        self.assertEqual(self.climb_down_valley([7, 6, 5, 4, 3, 2, 1, None, None, None, None]), 0)
+
+    def test_a_dip_upstream_of_a_void_doesnt_become_a_lake(self):
+        climb = self.climb_down_valley([9, 5, 1.99, 2, None, None, None, None, 1, 0.5, 0])
+        self.assertEqual(climb, Decimal("0.01"))
+
+    def test_a_rim_that_is_lowest_on_its_upstream_side_doesnt_hold_a_lake(self):
+        climb = self.climb_down_valley([9, 5, 3, 1.99, None, None, None, None, 2, 1, 0])
+        self.assertEqual(climb, Decimal("0.01"))
+
 
 if __name__ == "__main__":
     unittest.main()
