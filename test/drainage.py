@@ -2,6 +2,8 @@
 
 A cell is a (column, row) pair, and `ground` maps each cell to its height or NODATA.
 """
+import math
+
 from harness import NODATA
 
 
@@ -44,3 +46,20 @@ def rim_drains(void, rim, ground, height_of):
         catchment(exits | {lowest}, void | rim, ground, height_of) == void | rim
         for lowest in rim if ground[lowest] == floor
     )
+
+
+def water_levels(ground, drains):
+    """Returns how high water must rise at each cell to get to a drain or off the edge."""
+    near = {cell: around([cell], ground) for cell in ground}
+    levels = {
+        cell: height if cell in drains or len(near[cell]) < 9 else math.inf
+        for cell, height in ground.items()
+    }
+    while True:
+        lowered = {
+            cell: max(height, min(levels[other] for other in near[cell]))
+            for cell, height in ground.items()
+        }
+        if lowered == levels:
+            return levels
+        levels = lowered

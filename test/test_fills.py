@@ -12,7 +12,7 @@ from decimal import Decimal
 from fractions import Fraction
 
 sys.dont_write_bytecode = True
-from drainage import around, catchment, rim_drains, voids
+from drainage import around, catchment, rim_drains, voids, water_levels
 from harness import NODATA, ServiceTest, tile_text
 
 ISLANDS = 500
@@ -84,6 +84,20 @@ def draining_island(island):
     return outlet, tiles
 
 
+def surveyed_island(island):
+    """Returns any ground at all, with its dips and ponds, and a survey that missed patches of it."""
+    rng = random.Random(island)
+    layout = lay_out_tiles(rng, island)
+    top = rng.choice([1, 3, 1000])
+    truth = {cell: rng.randint(0, top) for cells in layout for cell in cells}
+    missed = set()
+    for centre in rng.sample(list(truth), rng.randint(1, len(truth) // 6)):
+        missed |= rng.choice([{centre}, {centre}, around([centre], truth)])
+    return truth, [
+        {cell: NODATA if cell in missed else truth[cell] for cell in cells} for cells in layout
+    ]
+
+
 class Fills(ServiceTest):
     def start_on(self, islands):
         for island, tiles in enumerate(islands):
@@ -137,6 +151,23 @@ class Fills(ServiceTest):
             if catchment([outlet], ground.keys(), ground, heights.get) != ground.keys():
                 dammed.append(island)
         self.assertEqual(dammed, [])
+
+    def test_water_never_stands_deeper_than_on_the_true_ground(self):
+        islands = [surveyed_island(island) for island in range(ISLANDS)]
+        service = self.start_on(tiles for _, tiles in islands)
+        flooded = []
+        for island, (truth, tiles) in enumerate(islands):
+            ground = joined(tiles)
+            heights = self.read_cells(service, ground)
+            measured = [cell for cell in ground if ground[cell] != NODATA]
+
+            # Water may also leave by a sinkhole, as in a basin that has no outlet.
+            for drains in [[], measured[len(measured) // 2:][:1]]:
+                before, after = water_levels(truth, drains), water_levels(heights, drains)
+                if any(after[cell] > before[cell] for cell in measured):
+                    flooded.append(island)
+                    break
+        self.assertEqual(flooded, [])
 
     def test_a_disputed_cell_doesnt_dam_a_level_valley(self):
         """In floating point, the mean of 0.1 and 0.2 is a little more than 0.15. That made the rim
