@@ -3,13 +3,13 @@
 ## Open questions
 - **How low may filled ground be?** SPEC.md opens with "never sits below any neighbor", but its rule is "never lower than the lowest valid cell on its void's rim". Taken literally, the first would raise a void on a hillside to the height of its top edge, and would dam every valley. The program follows the rule, and reads the opening as "never below all of its neighbors".
 - **Is the rim rule enough?** It doesn't rule out pits by itself: a fill can obey it and still have a hollow inside, or dam a stream. So "filling never creates a pit" is kept as a rule of its own.
-- **May a fill deepen a pit that the survey already has?** Today it may. If a measured dip lies just upstream of a void, the water is taken to end there, and the fill gets no channel. In one trial, a dip of 1 cm in a level valley ended up behind a fill 18 m high. Noisy surveys have many such dips. Cutting a channel for each would also cut through a ridge that has a real pond beside it, so a mend needs a depth below which a dip counts as noise.
+- **May a fill be the wall of a real pond?** Today it may not. The survey can't tell a real bank from a dam that the fill made up, and SPEC.md forbids new pits. So where a void cuts through the bank of a real pond or sinkhole, the fill has a notch one cell wide, down to the rim on the pond's side. Keeping such banks would need a depth above which a dip counts as real.
 - **What if a tile's file changes before a reload?** The old answers can't be had from the folder then. The program refuses to answer until the file is put back, and doesn't answer from different ground.
 - **What format are the tiles?** SPEC.md doesn't say. They're ESRI ASCII grids, in metres.
 
 ## Rules that must always hold
 1. A filled cell is never lower than the lowest measured cell on its void's rim.
-2. Filling never creates a pit, either in the void or beside it.
+2. Filling never creates a pit, either in the void or beside it, and never deepens one that the survey has.
 3. Samples fall at exactly the spacing that I asked for, plus the two endpoints.
 4. A point on a seam has one height, whichever tile I come from.
 5. Total climb minus total descent is the last height minus the first.
@@ -18,7 +18,7 @@
 
 ## Other rules
 - Voids, rims and drainage all count diagonal neighbors.
-- A stream that a fill would dam gets a channel through the fill, unless it ends in a measured dip first. Measured ground is never changed, so a void's lowest rim cell can still be a low point.
+- Water that a fill would dam gets a channel through the fill. Water can leave at any edge of the region, even a valley's upstream end or a missing tile, so a fill may still stand across a valley whose water gets out there without rising above the void's rim. Measured ground is never changed, so a void's lowest rim cell can still be a low point.
 - Nodata at the region's edge, such as the sea, is filled like any other void. A void that touches no measured cell has no ground.
 - Where tiles share a cell, it gets the mean of their readings, and is a void only if none of them measured it.
 - The region's grid is the one that most tiles are on. A tie goes to the first tile by name.

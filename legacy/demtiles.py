@@ -11,7 +11,8 @@ import heapq
 import math
 import os
 from array import array
-from collections import namedtuple
+from bisect import bisect_left
+from collections import defaultdict, namedtuple
 from decimal import Decimal
 
 MAX_HEIGHT = 1e6
@@ -33,6 +34,13 @@ STEPS = [(east, north) for east in (-1, 0, 1) for north in (-1, 0, 1) if east or
 # x and y are the centre of the south-west cell. The heights are in the file's order, which starts
 # at the north-west, and have NaN for nodata.
 Tile = namedtuple("Tile", "x y cell_size side heights")
+
+# Water at `level` that may have to go through void_cell's void, from a rim cell to the target. That
+# is another rim cell, or None for anywhere outside the region.
+_Crossing = namedtuple("_Crossing", "level source target void_cell")
+
+# In _Pools, the parent of a cell that has no water, and of one that's outside the region.
+_DRY, _BEYOND = -1, 0
 
 
 class TileError(Exception):
@@ -168,17 +176,41 @@ class Region:
 
     def fill_voids(self):
         """Call this once, after the last `add`. A void that has no rim is left empty."""
-        rimless = set()
+        rimless, crossings = set(), []
         for first in self._nodata_cells():
             if self.floor(first) is not None or first in rimless:
                 continue
-            void, rim = self._trace_void(first)
+            void, rim, beyond = self._trace_void(first)
             if not rim:
                 rimless |= void
                 continue
             fill = _interpolate(void, rim)
-            _breach_dams(fill, rim, {cell for cell in rim if not self._runs_downhill(cell)})
+            trapped = {cell for cell in rim if not self._runs_downhill(cell)}
+            upward = sorted(rim, key=lambda cell: (rim[cell], cell in trapped, cell))
+            _breach_dams(fill, rim, upward, trapped, outlets=())
             _level_hollows(fill, rim)
+            self._store_fill(fill, min(rim.values()))
+            crossings += _crossings(first, rim, beyond)
+        self._release_ponds(crossings)
+
+    def _release_ponds(self, crossings):
+        """Water that runs downhill from a rim may still end in a dip, and back up against the fill.
+        So this cuts a channel for each crossing that water has no other way to make. The lowest go
+        first, since one channel can spare a higher one."""
+        if not crossings:
+            return
+        pools = _Pools(self._chunks, [crossing.level for crossing in crossings])
+        ponded = defaultdict(set)
+        for level, source, target, void_cell in sorted(crossings, key=lambda each: each[:2]):
+            pools.rise_to(level)
+            if pools.join(source, target):
+                ponded[void_cell].add(source)
+
+        for void_cell, trapped in ponded.items():
+            void, rim, beyond = self._trace_void(void_cell)
+            fill = {cell: self.height(cell) for cell in void}
+            upward = sorted(rim, key=lambda cell: (rim[cell], cell))
+            _breach_dams(fill, rim, upward, trapped, outlets=beyond)
             self._store_fill(fill, min(rim.values()))
 
     def _runs_downhill(self, cell):
@@ -195,8 +227,9 @@ class Region:
                 at = chunk.mask.find(VOID, at + 1)
 
     def _trace_void(self, first):
-        """Returns the set of cells in the same void, and the height of each cell on its rim."""
-        void, rim, pending = {first}, {}, [first]
+        """Returns the set of cells in the same void, the height of each cell on its rim, and the set
+        of cells outside the region that it touches."""
+        void, rim, beyond, pending = {first}, {}, set(), [first]
         while pending:
             for cell in _neighbors(pending.pop()):
                 if cell in void:
@@ -207,7 +240,9 @@ class Region:
                     pending.append(cell)
                 elif mask == MEASURED:
                     rim[cell] = self.height(cell)
-        return void, rim
+                else:
+                    beyond.add(cell)
+        return void, rim, beyond
 
     def _store_fill(self, fill, floor):
         for cell, height in fill.items():
@@ -236,6 +271,78 @@ class Region:
                 cell = (column + at - start, row)
                 self._readings[cell] = self._readings.get(cell, (chunk.heights[at],)) + (height,)
                 chunk.heights[at] = _mean(self._readings[cell])
+
+
+class _Pools:
+    """Finds which measured cells standing water would join, as it rises through the given levels.
+
+    This visits most of the region, so it numbers the cells, a chunk at a time, and keeps them in
+    flat arrays. The first chunk's numbers stand for everywhere outside the region.
+    """
+
+    def __init__(self, chunks, levels):
+        self._chunk_keys = [None, *chunks]
+        self._chunk_numbers = {key: number for number, key in enumerate(self._chunk_keys)}
+
+        # A wet cell's parents lead to the lowest number in its pool.
+        self._parents = array("i", [_BEYOND]) * CHUNK_SIDE**2
+        levels = sorted(set(levels))
+        layers = [array("i") for _ in levels]
+        for chunk in chunks.values():
+            for at, (mask, height) in enumerate(zip(chunk.mask, chunk.heights), len(self._parents)):
+                if mask == MEASURED and height <= levels[-1]:
+                    layers[bisect_left(levels, height)].append(at)
+            self._parents.extend([_BEYOND if mask == OUTSIDE else _DRY for mask in chunk.mask])
+        self._dry_layers = dict(zip(levels, layers))
+
+    def rise_to(self, level):
+        """Call this for each of the levels, from the bottom up."""
+        parents = self._parents
+        for number in self._dry_layers.pop(level, ()):
+            parents[number] = pool = number
+            for other in self._parents_around(number):
+                if other != _DRY:
+                    pool = self._merge(pool, self._pool_of(other))
+
+    def join(self, one, other):
+        """Joins two wet cells' pools, and returns whether they were apart. None is the outside."""
+        one, other = self._pool_of(self._number(one)), self._pool_of(self._number(other))
+        self._merge(one, other)
+        return one != other
+
+    def _merge(self, one, other):
+        if other < one:
+            one, other = other, one
+        self._parents[other] = one
+        return one
+
+    def _pool_of(self, number):
+        parents = self._parents
+        while (parent := parents[number]) != number:
+            parents[number] = parents[parent]
+            number = parents[parent]
+        return number
+
+    def _parents_around(self, number):
+        parents = self._parents
+        row, column = number // CHUNK_SIDE % CHUNK_SIDE, number % CHUNK_SIDE
+        if 0 < row < CHUNK_SIDE - 1 and 0 < column < CHUNK_SIDE - 1:
+            south, north = number - CHUNK_SIDE, number + CHUNK_SIDE
+            return {
+                parents[north - 1], parents[north], parents[north + 1],
+                parents[number - 1], parents[number + 1],
+                parents[south - 1], parents[south], parents[south + 1],
+            }
+        across, up = self._chunk_keys[number // CHUNK_SIDE**2]
+        cell = (across * CHUNK_SIDE + column, up * CHUNK_SIDE + row)
+        return {parents[self._number(other)] for other in _neighbors(cell)}
+
+    def _number(self, cell):
+        if cell is None:
+            return _BEYOND
+        column, row = cell
+        chunk = self._chunk_numbers.get((column // CHUNK_SIDE, row // CHUNK_SIDE), 0)
+        return (chunk * CHUNK_SIDE + row % CHUNK_SIDE) * CHUNK_SIDE + column % CHUNK_SIDE
 
 
 def _mean(readings):
@@ -272,12 +379,23 @@ def _interpolate(void, rim):
     }
 
 
-def _breach_dams(fill, rim, trapped):
-    """Lowers the fill so that the `trapped` rim cells, which have no lower measured neighbor, can
-    drain through it. Otherwise a void across a valley would leave a pit on its upstream side."""
-    # Rim cells are taken from the bottom up, so whatever drains is no higher than the current one.
-    draining = set()
-    for cell in sorted(rim, key=lambda cell: (rim[cell], cell in trapped, cell)):
+def _crossings(void_cell, rim, beyond):
+    """Returns the ways that water may need through a void: from each low point of the rim to the
+    lowest, or out of the region if the void reaches its edge."""
+    low_points = sorted(
+        (height, cell) for cell, height in rim.items()
+        if not any(other in rim and (rim[other], other) < (height, cell) for other in _neighbors(cell))
+    )
+    target = None if beyond else low_points.pop(0)[1]
+    return [_Crossing(height, cell, target, void_cell) for height, cell in low_points]
+
+
+def _breach_dams(fill, rim, upward, trapped, outlets):
+    """Lowers the fill so that each `trapped` rim cell can drain through it, to one of `outlets` or
+    to a rim cell that comes earlier in `upward`, which lists them from the bottom up. Otherwise a
+    void across a valley would leave a pit on its upstream side."""
+    draining = set(outlets)
+    for cell in upward:
         if draining and cell in trapped:
             for step in _cheapest_channel(cell, rim[cell], fill, draining):
                 fill[step] = min(fill[step], rim[cell])

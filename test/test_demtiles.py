@@ -163,6 +163,17 @@ class Draining(unittest.TestCase):
             region = filled(cut_tile(ground, 0, 0, 9))
             self.assertIn((0, 4), catchment([(8, 4)], ground.keys(), ground, region.height))
 
+    def test_a_ridge_gets_no_channel_if_the_water_has_another_way(self):
+        # Each side has a dip, and then runs off the edge or into a moat that joins it to the other.
+        for border in [0, 50]:
+            ground = {(c, r): 30 - 3 * abs(r - 8) for c in range(17) for r in range(17)}
+            ground |= {(c, r): 1 for c, r in ground if max(abs(c - 8), abs(r - 8)) == 7}
+            ground |= {(c, r): border for c, r in ground if max(abs(c - 8), abs(r - 8)) == 8}
+            ground |= {(8, 4): 14, (8, 12): 14}
+            ground |= {(c, r): N for c in range(6, 11) for r in range(6, 11)}
+            region = filled(cut_tile(ground, 0, 0, 17))
+            self.assertGreater(min(region.height((c, 8)) for c in range(6, 11)), 23)
+
 
 if __name__ == "__main__":
     unittest.main()
