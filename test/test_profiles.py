@@ -87,6 +87,13 @@ class Profiles(ServiceTest):
         answer = self.start("--json").ask_json("-0.5 0 3.5 0 1")
         self.assertEqual([sample["height"] for sample in answer["samples"]], [10, 10, 15, 20, 20])
 
+    def test_tiles_that_line_up_on_half_millimetres_are_all_used(self):
+        for name, x in [("a.asc", "0.0625"), ("b.asc", "0.1875")]:
+            self.write(name, f"ncols 1 nrows 1 xllcenter {x} yllcenter 0 cellsize 0.125 7\n")
+        service = self.start()
+        self.assertNotIn("error", service.ask("0.01 0 0.24 0 1"))
+        self.assertEqual(service.log(), "profile: ready, with 2 of the folder's tiles\n")
+
     def test_the_largest_request(self):
         self.write("a.asc", tile_text(0, 0, 1001, lambda x, y: NODATA if x % 50 == 9 else x % 90))
         answer = self.start("--json").ask_json("0 0.5 999.999 0.5 0.001")
