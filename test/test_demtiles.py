@@ -5,6 +5,7 @@ import os
 import random
 import sys
 import unittest
+from decimal import Decimal
 
 sys.dont_write_bytecode = True
 sys.path.insert(0, os.path.join(os.path.dirname(os.path.abspath(__file__)), "..", "legacy"))
@@ -59,6 +60,26 @@ def random_regions():
 class Reading(unittest.TestCase):
     def test_a_corner_is_half_a_cell_from_the_centre(self):
         self.assertEqual(parse_tile(GOOD.encode())[:4], (11000, -19000, 2000, 2))
+
+    def test_tiles_that_are_whole_cells_apart_stay_so_when_rounded(self):
+        def read_x(key, millimetres, cell_size, noise):
+            x = f"{millimetres / 1000 + noise:f}"
+            text = f"ncols 1 nrows 1 {key} {x} yllcenter 0 cellsize {cell_size / 1000} 7"
+            return parse_tile(text.encode()).x
+
+        rng, misplaced = random.Random(1), []
+        for case in range(5000):
+            cell_size = Decimal(rng.choice([1, 125, 500, 625, 1000, 30000]))
+            centre = rng.randint(-10**10, 10**10) + Decimal(rng.randrange(100)) / 100
+            cells = rng.randint(-5000, 5000)
+            key, offset = rng.choice([("xllcenter", 0), ("xllcorner", cell_size / 2)])
+            noise = Decimal(rng.randint(-2, 2)) / 10**9  # from a program that prints floats in full
+
+            first = read_x("xllcenter", centre, cell_size, 0)
+            second = read_x(key, centre + cells * cell_size - offset, cell_size, noise)
+            if second - first != cells * cell_size or abs(first - centre) > Decimal("0.5"):
+                misplaced.append(case)
+        self.assertEqual(misplaced, [])
 
     def test_the_header_may_name_the_nodata_value(self):
         for nodata in ["-32768", "nan", "-3.4e38"]:
