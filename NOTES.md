@@ -22,7 +22,7 @@
 - Nodata at the region's edge, such as the sea, is filled like any other void. A void that touches no measured cell has no ground.
 - Where tiles share a cell, it gets the mean of their readings, and is a void only if none of them measured it.
 - The region's grid is the one that most tiles are on. A tie goes to the first tile by name.
-- A tile's cellsize has to be a whole number of millimetres, and its heights within 1,000 km of zero. Nodata is -9999 unless its header says otherwise.
+- A tile's position is rounded to the millimetre. Its cellsize has to be a whole number of millimetres, and its heights within 1,000 km of zero. Nodata is -9999 unless its header says otherwise.
 - Hidden files and subfolders aren't read. A tile that's a link to a file of yours outside the folder is left out.
 - The ground reaches the outer border of the outermost cells. If any sample has no ground, the whole request is refused.
 - Endpoints are rounded to the millimetre, and must be within 1,000,000 km of zero. A spacing that isn't a whole number of millimetres is refused.

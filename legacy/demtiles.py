@@ -109,10 +109,12 @@ def _centre(header, axis, cell_size):
     if axis + "llcenter" in header:
         position = header[axis + "llcenter"] * 1000
     else:
-        position = _field(header, axis + "llcorner") * 1000 + cell_size // 2
+        position = _field(header, axis + "llcorner") * 1000 + cell_size / 2
     if not abs(position) <= MAX_COORDINATE:
         raise TileError("its position is off the map")
-    return round(position)
+    # Tiles that line up have to round the same way. Real positions fall on half millimetres, where
+    # float error would decide, so this turns just above, at a point that no short decimal is near.
+    return math.ceil(position - 0.5 - 1 / 3000)
 
 
 def _height(word, nodata):
