@@ -1,7 +1,9 @@
 #!/usr/bin/env python3
 """Crashes the real Python module under the built program."""
 import os
+import shutil
 import sys
+import tempfile
 import time
 import unittest
 
@@ -28,6 +30,9 @@ class Crashes(ServiceTest):
 
     def check_answers(self, service):
         self.assertEqual([service.ask(request) for request in REQUESTS], self.expected)
+
+    def spare_folder(self):
+        return self.enterContext(tempfile.TemporaryDirectory(dir="."))
 
     def kill_while_busy(self, service):
         """Half a second of work is past the inspections, and well short of filling a large void."""
@@ -90,6 +95,17 @@ class Crashes(ServiceTest):
         self.write("west.asc", tile_text(0, 0, 21, rough))
         self.check_answers(service)
         self.assertEqual(service.finish(), 1)
+
+    def test_a_reload_works_once_a_lost_folder_is_restored(self):
+        service = self.start()
+        self.check_answers(service)
+        backup = shutil.copytree(self.folder, f"{self.spare_folder()}/backup")
+        shutil.rmtree(self.folder)
+        service.kill_module()
+        self.assertRegex(service.ask(REQUESTS[0]), "^error: can't load 'east.asc': it's missing")
+
+        shutil.copytree(backup, self.folder)
+        self.check_answers(service)
 
 
 if __name__ == "__main__":
