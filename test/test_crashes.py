@@ -1,6 +1,7 @@
 #!/usr/bin/env python3
 """Crashes the real Python module under the built program."""
 import os
+import random
 import shutil
 import sys
 import tempfile
@@ -106,6 +107,27 @@ class Crashes(ServiceTest):
 
         shutil.copytree(backup, self.folder)
         self.check_answers(service)
+
+    def test_whatever_befell_the_folder_the_answers_return_with_the_tiles(self):
+        spare = self.spare_folder()
+        backup = shutil.copytree(self.folder, f"{spare}/backup")
+        rng = random.Random(1)
+        service = self.start()
+        self.check_answers(service)
+        for turn in range(40):
+            steps = rng.choices(["crash", "move", "restore", "damage", "ask"], k=6)
+            for number, step in enumerate(steps + ["restore"]):
+                if step in ("move", "restore") and os.path.exists(self.folder):
+                    os.rename(self.folder, f"{spare}/{turn}_{number}")
+                if step == "restore":
+                    shutil.copytree(backup, self.folder)
+                elif step == "damage" and os.path.exists(self.folder):
+                    self.write("west.asc", tile_text(0, 0, 21, lambda x, y: 1))
+                elif step == "crash" and service.module_pids():
+                    service.kill_module()
+                elif step == "ask" and (answer := service.ask(REQUESTS[0])) != self.expected[0]:
+                    self.assertRegex(answer, "^error: can't load", steps)
+            self.assertEqual(service.ask(REQUESTS[0]), self.expected[0], steps)
 
 
 if __name__ == "__main__":
