@@ -4,7 +4,7 @@
 - **How low may filled ground be?** SPEC.md opens with "never sits below any neighbor", but its rule is "never lower than the lowest valid cell on its void's rim". Taken literally, the first would raise a void on a hillside to the height of its top edge, and would dam every valley. The program follows the rule, and reads the opening as "never below all of its neighbors".
 - **Is the rim rule enough?** It doesn't rule out pits by itself: a fill can obey it and still have a hollow inside, or dam a stream. So "filling never creates a pit" is kept as a rule of its own.
 - **May a fill be the wall of a real pond?** Today it may not. The survey can't tell a real bank from a dam that the fill made up, and SPEC.md forbids new pits. So where a void cuts through the bank of a real pond or sinkhole, the fill has a notch one cell wide, down to the rim on the pond's side. Keeping such banks would need a depth above which a dip counts as real.
-- **What if a tile's file changes before a reload?** The old answers can't be had from the folder then. The program refuses to answer until the file is put back, and doesn't answer from different ground.
+- **What if a tile's file changes before a reload?** The old answers can't be had from the folder then. The program refuses to answer until the file or its whole folder is put back, and doesn't answer from different ground.
 - **What format are the tiles?** SPEC.md doesn't say. They're ESRI ASCII grids, in metres.
 
 ## Rules that must always hold

@@ -28,6 +28,7 @@ class TileSet:
     def __init__(self, folder, grid, files):
         self._folder, self._grid, self._files = folder, grid, files
         self._region = None
+        self._has_tried = False
         self._lock = threading.Lock()
 
     @staticmethod
@@ -36,8 +37,14 @@ class TileSet:
 
     def load(self):
         with self._lock:
-            if self._region is None:
-                self._region = self._read_region()
+            if self._region is not None:
+                return
+            # The sandbox is tied to the folder that was there when this process began, so only a new
+            # process can read one that has replaced it. Our caller takes this exit as a crash.
+            if self._has_tried and _is_denied(self._folder):
+                os._exit(1)
+            self._has_tried = True
+            self._region = self._read_region()
 
     def cells(self, indexes):
         self.load()
@@ -63,6 +70,14 @@ class TileSet:
             name = file.name.decode(errors="replace")
             raise Unavailable(f"can't load {name!r}: {error}") from None
         return data
+
+
+def _is_denied(folder):
+    try:
+        os.listdir(folder)
+    except OSError as error:
+        return isinstance(error, PermissionError)
+    return False
 
 
 def _digest(data):
