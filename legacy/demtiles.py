@@ -14,6 +14,7 @@ from array import array
 from bisect import bisect_left
 from collections import defaultdict, namedtuple
 from decimal import Decimal
+from itertools import compress
 
 MAX_HEIGHT = 1e6
 MAX_COORDINATE = 10**12
@@ -291,10 +292,12 @@ class _Pools:
         levels = sorted(set(levels))
         layers = [array("i") for _ in levels]
         for chunk in chunks.values():
-            for at, (mask, height) in enumerate(zip(chunk.mask, chunk.heights), len(self._parents)):
-                if mask == MEASURED and height <= levels[-1]:
-                    layers[bisect_left(levels, height)].append(at)
-            self._parents.extend([_BEYOND if mask == OUTSIDE else _DRY for mask in chunk.mask])
+            first = len(self._parents)
+            self._parents += array("i", [_BEYOND]) * CHUNK_SIDE**2
+            for at in compress(range(CHUNK_SIDE**2), chunk.mask):  # the cells that aren't OUTSIDE
+                self._parents[first + at] = _DRY
+                if chunk.mask[at] == MEASURED and chunk.heights[at] <= levels[-1]:
+                    layers[bisect_left(levels, chunk.heights[at])].append(first + at)
         self._dry_layers = dict(zip(levels, layers))
 
     def rise_to(self, level):
