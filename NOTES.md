@@ -5,6 +5,8 @@
 - **Is the rim rule enough?** It doesn't rule out pits by itself: a fill can obey it and still have a hollow inside, or dam a stream. So "filling never creates a pit" is kept as a rule of its own.
 - **May a fill be the wall of a real pond?** Today it may not. The survey can't tell a real bank from a dam that the fill made up, and SPEC.md forbids new pits. So where a void cuts through the bank of a real pond or sinkhole, the fill has a notch one cell wide, down to the rim on the pond's side. Keeping such banks would need a depth above which a dip counts as real.
 - **What if a tile's file changes before a reload?** The old answers can't be had from the folder then. The program refuses to answer until the file or its whole folder is put back, and doesn't answer from different ground.
+- **Should a module that hangs be restarted?** Today the program waits for it forever, though killing the module's process gets the answer. No tile is known to hang it. A time limit would have to be longer than the slowest honest load, and SPEC.md gives none.
+- **Should a tile have to end with a line break?** Today it needn't, so a file that's cut off inside its very last number is accepted, and that one cell is wrong: -9999 can become a measured -999 m. Requiring one would catch that, but would leave out whole tiles that were written without it.
 - **What format are the tiles?** SPEC.md doesn't say. They're ESRI ASCII grids, in metres.
 
 ## Rules that must always hold

@@ -25,7 +25,7 @@ An answer ends with its `climb` line, or is one line that begins with `error:`. 
 
 The "ready" line, warnings and crash reports go to standard error. The exit code is 0, or 1 if a request was refused, 2 if it couldn't start, and 3 if input or output failed.
 
-A request may have up to 1,000,000 samples, which take a second or two. A region of 25 million cells loads in about 35 seconds and takes 350 MB.
+A request may have up to 1,000,000 samples, which take a second or two. A region of 25 million cells with scattered voids loads in about two minutes and takes 600 MB. Large voids, such as the sea, cost much more: about 50 seconds and 450 MB for each million cells.
 
 ## Tiles
 A tile is a square ESRI ASCII grid whose name ends in .asc, with positions and heights in metres. Neighbors may share their edge cells, as those in testdata/valley do, or just touch. A tile that's malformed, crashes the module or doesn't line up with the others is named on standard error and left out.
@@ -35,7 +35,7 @@ Heights are interpolated between the cells' centres. A void is filled from its r
 ## How far it's checked
 **Proved,** of every profile that's cut:
 - Its samples start at one endpoint and end at the other, and their distances are exact multiples of the spacing, apart from the last. The line's length and each position are rounded to the millimetre.
-- Each height is the bilinear mean of the cells around its point, to the nearest millimetre, and so lies between their lowest and highest. It's marked as filled exactly when the module's mask has a void in one of them.
+- Each height is the bilinear mean of those cells around its point that have ground, to the nearest millimetre, and so lies between their lowest and highest. It's marked as filled exactly when the module's mask has a void in one of them.
 - A point has one height and one mark, whichever line it's on. On a row or column of cell centres, such as a shared edge, they depend on no cell to either side.
 - Its climb is the sum of its rises, and climb minus descent is the last height minus the first.
 - The rows and totals that go to be printed are the profile's.
@@ -44,10 +44,10 @@ It's also proved that a well-formed request is only refused if it has too many s
 
 The proofs stop at the module. They take its cells as they come, once rounded to the millimetre, and suppose that it always says the same of a cell. Given that, a crash part-way through a request can't change a height. They start from a request that's been read, and end before the answer is turned into text.
 
-**Checked on every call** to the module: each height is finite and within 1,000 km of zero, a cell is marked as filled exactly where the module's mask has a void, and a filled cell isn't below the lowest rim height that the module reports for it. An answer that fails counts as a crash. The mask and the rim height are the module's own word, so this wouldn't catch a module that's wrong about those too. A reload checks each file's SHA-256 against the one from the start.
+**Checked on every call** to the module: each height is finite and within 1,000 km of zero, a cell is marked as filled exactly where the module's mask has a void, and a filled cell isn't below the lowest rim height that the module reports for it. An answer that fails counts as a crash. The mask and the rim height are the module's own word, so this wouldn't catch a module that's wrong about those too, or one that wrongly says a cell has no ground. A reload checks each file's SHA-256 against the one from the start.
 
 **Only tested:**
-- Everything in Python, which includes finding voids and rims, leaving no pits and giving a shared cell one height. test/test_fills.py holds the printed heights and marks to voids and rims that it works out from the tiles, on a thousand small regions whose tiles disagree where they overlap.
-- That the module says the same after a crash. The tests kill the real one while it's idle, while it loads, and in each batch of a long request.
+- Everything in Python, which includes finding voids and rims, leaving no pits and giving a shared cell one height. test/test_fills.py holds the printed heights and marks to voids and rims that it works out from the tiles, on a thousand small regions whose tiles disagree where they overlap. On 500 more, it hides patches of known ground, and checks that water stands no deeper on the measured cells than it did before.
+- That the module says the same after a crash. The tests kill the real one while it's idle, while it loads, and in each batch of a long request, and they move, damage and restore the folder in between.
 - The sandbox. test/test_sandbox.py has the module try to read files outside the folder and change those in it, before and after a crash.
 - Reading requests, choosing the tiles, rounding the module's heights to millimetres, and writing the table and the JSON.
