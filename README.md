@@ -27,10 +27,12 @@ The "ready" line, warnings and crash reports go to standard error. The exit code
 
 A request may have up to 1,000,000 samples, which take a second or two. A region of 25 million cells with scattered voids loads in about two minutes and takes 600 MB. Large voids, such as the sea, cost much more: about 50 seconds and 450 MB for each million cells.
 
+The module has no time limit, so if it hangs, the command waits forever. Killing the module's process counts as a crash, and the call is tried again.
+
 ## Tiles
 A tile is a square ESRI ASCII grid whose name ends in .asc, with positions and heights in metres. Neighbors may share their edge cells, as those in testdata/valley do, or just touch. A tile that's malformed, crashes the module or doesn't line up with the others is named on standard error and left out.
 
-Heights are interpolated between the cells' centres. A void is filled from its rim, across seams, and then shaped so that water still drains through it.
+Heights are interpolated between the cells' centres. A void is filled from its rim, across seams, and then shaped so that water still drains through it. A fill is never the wall of a pond, even a real one, so **a path along a bank can show a notch among its filled samples.** The notch is one cell wide, and adds to the climb and the descent.
 
 ## How far it's checked
 **Proved,** of every profile that's cut:
