@@ -1,5 +1,7 @@
 #!/usr/bin/env python3
 """Gives the built program tiles that are cut off, or written in unusual ways."""
+import random
+import re
 import sys
 import unittest
 
@@ -21,6 +23,14 @@ def may_be_cut(name):
     return f"profile: {name} doesn't end with a line break, so its last height may be cut off\n"
 
 
+def is_number(text):
+    try:
+        float(text)
+    except ValueError:
+        return False
+    return True
+
+
 class CutOff(ServiceTest):
     def test_a_tile_cut_inside_its_last_number_is_used_and_named(self):
         self.write("a.asc", header(3, -9999) + "100 102 104\n100 102 104\n100 102 -999")
@@ -33,6 +43,32 @@ class CutOff(ServiceTest):
         ))
         self.assertEqual(service.finish(), 0)
         self.assertEqual(service.log(), may_be_cut("a.asc") + ready(1))
+
+    def test_wherever_a_tile_is_cut_it_is_whole_or_named_once(self):
+        rng, expected = random.Random(1), []
+        for number in range(20):
+            last = rng.choice(["7", "-9999", "102.25", "-.5", "1.5e+02"])
+            ending = rng.choice(["\n", "\r\n", "\r", " \n", "\t\n\n", "\f", "\v"])
+            is_stray = number % 5 == 0
+            y = 0.5 if is_stray else 0
+            start = f"ncols 2\nnrows 2\nxllcenter {3 * number}\nyllcenter {y}\ncellsize 1\n1 2\n3 "
+
+            for size in range(len(last + ending) + 1):
+                name, kept = f"{number}_{size}.asc", (last + ending)[:size]
+                self.write(name, start + kept)
+                if is_stray or not is_number(kept):
+                    expected.append(f"profile: left out {name}: ...\n")
+                elif size <= len(last):
+                    expected.append(may_be_cut(name))
+
+        service = self.start()
+        first = service.ask("3 0 4 1 1")
+        service.kill_module()
+        self.assertEqual(service.ask("3 0 4 1 1"), first)
+        self.assertEqual(service.finish(), 0)
+
+        log = re.sub(r"(left out \S+ ).*", r"\1...", service.log())
+        self.assertCountEqual(re.findall(r".*\.asc.*\n", log), expected)
 
 
 if __name__ == "__main__":
