@@ -1,7 +1,7 @@
 # Notes
 
 ## Open questions
-- **Should a tile have to end with a line break?** Today it needn't, so a file that's cut off inside its very last number is accepted, and that one cell is wrong: -9999 can become a measured -999 m. Requiring one would catch that, but would leave out whole tiles that were written without it.
+None.
 
 ## Rules that must always hold
 1. A filled cell is never lower than the lowest measured cell on its void's rim. This stands over SPEC.md's opening, "never sits below any neighbor", so a fill may be lower than some of its neighbors.

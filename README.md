@@ -32,6 +32,10 @@ The module has no time limit, so if it hangs, the command waits forever. Killing
 ## Tiles
 A tile is a square ESRI ASCII grid whose name ends in .asc, with positions and heights in metres. Neighbors may share their edge cells, as those in testdata/valley do, or just touch. A tile that's malformed, crashes the module or doesn't line up with the others is named on standard error and left out.
 
+A file that's cut off inside its last number looks whole: -9999 can become a measured height of -999 m. So a tile whose last byte isn't white space is still used, but is named once at the start, on standard error. The exit code doesn't change.
+
+    profile: a.asc doesn't end with a line break, so its last height may be cut off
+
 Heights are interpolated between the cells' centres. A void is filled from its rim, across seams, and then shaped so that water still drains through it. A fill is never the wall of a pond, even a real one, so **a path along a bank can show a notch among its filled samples.** The notch is one cell wide, and adds to the climb and the descent.
 
 ## How far it's checked

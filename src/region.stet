@@ -26,6 +26,11 @@ fn leave_out(name: FileName, reason: Str) {
   Log.line("profile: left out {name.utf8_lossy()}: {system.unquoted_line(reason)}")
 }
 
+fn warn_may_be_cut(name: FileName) {
+  shown = name.utf8_lossy()
+  Log.line("profile: {shown} doesn't end with a line break, so its last height may be cut off")
+}
+
 // Two tiles give the same result exactly when their cells line up.
 fn alignment(grid: Grid) -> Grid {
   x = grid.origin.x.floor_mod(grid.cell_size)
@@ -64,6 +69,7 @@ pub fn Region.load(folder: grants.Readable) -> Region {
   var files = List<TileFile>()
   for file in readable {
     if alignment(file.grid) == grid {
+      if not file.ends_in_white_space { warn_may_be_cut(file.name) }
       files.push(file)
     } else {
       leave_out(file.name, "its cells don't line up with the other tiles'")

@@ -21,7 +21,8 @@ def inspect(folder, name):
         tile = demtiles.parse_tile(data)
     except demtiles.TileError as error:
         raise Unavailable(str(error)) from None
-    return TileFile(name, _digest(data), Grid(Point(tile.x, tile.y), tile.cell_size))
+    grid = Grid(Point(tile.x, tile.y), tile.cell_size)
+    return TileFile(name, _digest(data), grid, data[-1:].isspace())
 
 
 class TileSet:

@@ -7,7 +7,12 @@ import ./units
 pub type FileName = List<u8>
 
 // A tile as it was when it was inspected. The grid's origin is its south-west cell.
-pub data TileFile { name: FileName, digest: Text, grid: Grid }
+pub data TileFile {
+  name: FileName,
+  digest: Text,
+  grid: Grid,
+  ends_in_white_space: Bool,  // without that, nothing shows that its last height is whole
+}
 
 // Heights here are in metres.
 pub data Cell {
