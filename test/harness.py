@@ -106,7 +106,7 @@ class ServiceTest(unittest.TestCase):
         self.program = program
 
     def write(self, name, text):
-        with open(os.path.join(self.folder, name), "w") as file:
+        with open(os.path.join(self.folder, name), "w", encoding="utf-8") as file:
             file.write(text)
 
     def start(self, *options):

@@ -8,6 +8,7 @@ import unittest
 sys.dont_write_bytecode = True
 from harness import ServiceTest
 
+BYTE_ORDER_MARK = "\ufeff"
 HEADING = "     distance            x            y       height\n"
 
 
@@ -69,6 +70,20 @@ class CutOff(ServiceTest):
 
         log = re.sub(r"(left out \S+ ).*", r"\1...", service.log())
         self.assertCountEqual(re.findall(r".*\.asc.*\n", log), expected)
+
+
+class Spelling(ServiceTest):
+    def test_a_byte_order_mark_is_ignored(self):
+        rows = "100 102 104\n100 -9999 104\n100 102 104\n"
+        self.write("a.asc", BYTE_ORDER_MARK + header(3, -9999) + rows)
+        service = self.start()
+        self.assertEqual(service.ask("0 10 20 10 10"), HEADING + (
+            "        0.000        0.000       10.000      100.000\n"
+            "       10.000       10.000       10.000      102.000 filled\n"
+            "       20.000       20.000       10.000      104.000\n"
+            "climb 4.000 descent 0.000\n"
+        ))
+        self.assertEqual((service.finish(), service.log()), (0, ready(1)))
 
 
 if __name__ == "__main__":
