@@ -6,7 +6,7 @@ import sys
 import unittest
 
 sys.dont_write_bytecode = True
-from harness import ServiceTest
+from harness import ServiceTest, rough, tile_text
 
 BYTE_ORDER_MARK = "\ufeff"
 HEADING = "     distance            x            y       height\n"
@@ -30,6 +30,15 @@ def is_number(text):
     except ValueError:
         return False
     return True
+
+
+def respelled(text, rng):
+    """Returns one of harness's tiles as another program might have written it."""
+    lines = text.splitlines()
+    fields = [rng.choice([str.lower, str.upper])(line) for line in rng.sample(lines[:5], 5)]
+    start = rng.choice(["", BYTE_ORDER_MARK]) + rng.choice(["", "", " ", "\n"])
+    gap, line_break = rng.choice([" ", "\t", "   "]), rng.choice(["\n", "\r\n"])
+    return start + "".join(line.replace(" ", gap) + line_break for line in fields + lines[5:])
 
 
 class CutOff(ServiceTest):
@@ -84,6 +93,25 @@ class Spelling(ServiceTest):
             "climb 4.000 descent 0.000\n"
         ))
         self.assertEqual((service.finish(), service.log()), (0, ready(1)))
+
+    def test_how_tiles_are_written_changes_no_answer_before_or_after_a_crash(self):
+        tiles = {f"{x}.asc": tile_text(x, 0, 5, rough) for x in range(0, 400, 4)}
+        requests = [f"0 {y} 400 {y} 1" for y in range(5)]
+        for name, text in tiles.items():
+            self.write(name, text)
+        plain = self.start()
+        expected = [plain.ask(request) for request in requests]
+        self.assertTrue(all(" filled" in answer for answer in expected))
+
+        rng = random.Random(1)
+        for name, text in tiles.items():
+            self.write(name, respelled(text, rng))
+        service = self.start()
+        before = [service.ask(request) for request in requests]
+        self.assertEqual(service.log(), ready(len(tiles)))
+        service.kill_module()
+        after = [service.ask(request) for request in requests]
+        self.assertTrue(expected == before == after)  # A diff would take minutes.
 
 
 if __name__ == "__main__":
