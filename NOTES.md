@@ -11,6 +11,7 @@ None.
 5. Total climb minus total descent is the last height minus the first.
 6. After a crash, I get the answers that I would have got without it, and never different ones.
 7. A height is marked as filled exactly when a filled cell went into it.
+8. A byte order mark changes no answer, before or after a crash.
 
 ## Other rules
 - Voids, rims and drainage all count diagonal neighbors.
@@ -28,5 +29,5 @@ None.
 - A line of no length has one sample. A blank request gets no answer.
 - A call to the module is tried three times. After three crashes the request is refused, or at the start the tile is left out, and the next request tries again.
 - A module that hangs gets no time limit.
-- If a tile's file has changed by the time of a reload, requests are refused until the file or its whole folder is put back.
+- If any byte of a tile's file has changed by the time of a reload, requests are refused until the file or its whole folder is put back.
 - The request that follows a crash waits for the reload. Tiles that were added or mended since the start need a restart.

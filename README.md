@@ -30,7 +30,7 @@ A request may have up to 1,000,000 samples, which take a second or two. A region
 The module has no time limit, so if it hangs, the command waits forever. Killing the module's process counts as a crash, and the call is tried again.
 
 ## Tiles
-A tile is a square ESRI ASCII grid whose name ends in .asc, with positions and heights in metres. Neighbors may share their edge cells, as those in testdata/valley do, or just touch. A tile that's malformed, crashes the module or doesn't line up with the others is named on standard error and left out.
+A tile is a square ESRI ASCII grid whose name ends in .asc, with positions and heights in metres. It may begin with a UTF-8 byte order mark. Neighbors may share their edge cells, as those in testdata/valley do, or just touch. A tile that's malformed, crashes the module or doesn't line up with the others is named on standard error and left out.
 
 A file that's cut off inside its last number looks whole: -9999 can become a measured height of -999 m. So a tile whose last byte isn't white space is still used, but is named once at the start, on standard error. The exit code doesn't change.
 

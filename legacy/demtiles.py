@@ -7,6 +7,7 @@ include diagonals, and ignore the tiles' edges.
 
 Beware: a tile that has too few or too many heights aborts the whole process.
 """
+import codecs
 import heapq
 import math
 import os
@@ -65,7 +66,7 @@ def read_file(folder, name):
 
 
 def parse_tile(data):
-    words = data.split()
+    words = data.removeprefix(codecs.BOM_UTF8).split()
     header = {}
     start = 0
     while start + 1 < len(words) and words[start].lower() in HEADER_KEYS:
