@@ -9,6 +9,7 @@ sys.dont_write_bytecode = True
 from harness import ServiceTest, rough, tile_text
 
 BYTE_ORDER_MARK = "\ufeff"
+LOWEST_FLOAT32 = "-3.4028234663852886e+38"
 HEADING = "     distance            x            y       height\n"
 
 
@@ -91,6 +92,39 @@ class Spelling(ServiceTest):
             "       10.000       10.000       10.000      102.000 filled\n"
             "       20.000       20.000       10.000      104.000\n"
             "climb 4.000 descent 0.000\n"
+        ))
+        self.assertEqual((service.finish(), service.log()), (0, ready(1)))
+
+    def test_nodata_may_have_fewer_digits_than_in_the_header(self):
+        row, holes = "100 102 104 106 108\n", "100 -3.4028235e+38 -3.40282e+38 -3.4e+38 108\n"
+        self.write("a.asc", header(5, LOWEST_FLOAT32) + row * 2 + holes + row * 2)
+        service = self.start()
+        self.assertEqual(service.ask("0 20 40 20 10"), HEADING + (
+            "        0.000        0.000       20.000      100.000\n"
+            "       10.000       10.000       20.000      102.000 filled\n"
+            "       20.000       20.000       20.000      104.000 filled\n"
+            "       30.000       30.000       20.000      106.000 filled\n"
+            "       40.000       40.000       20.000      108.000\n"
+            "climb 8.000 descent 0.000\n"
+        ))
+        self.assertEqual((service.finish(), service.log()), (0, ready(1)))
+
+    def test_any_other_impossible_height_leaves_the_tile_out(self):
+        rows = "100 102 104\n100 -3.39e+38 104\n100 102 104\n"
+        self.write("a.asc", header(3, LOWEST_FLOAT32) + rows)
+        service = self.start()
+        self.assertEqual((service.finish(), service.process.stdout.read()), (2, ""))
+        self.assertIn("left out a.asc: -3.39e+38 isn't a possible height", service.log())
+
+    def test_a_possible_height_near_nodata_is_measured(self):
+        rows = "-9990 -9990 -9990\n-9990 -9998.5 -9990\n-9990 -9990 -9990\n"
+        self.write("a.asc", header(3, -9999) + rows)
+        service = self.start()
+        self.assertEqual(service.ask("0 10 20 10 10"), HEADING + (
+            "        0.000        0.000       10.000    -9990.000\n"
+            "       10.000       10.000       10.000    -9998.500\n"
+            "       20.000       20.000       10.000    -9990.000\n"
+            "climb 8.500 descent 8.500\n"
         ))
         self.assertEqual((service.finish(), service.log()), (0, ready(1)))
 
