@@ -6,6 +6,7 @@ import random
 import sys
 import unittest
 from decimal import Decimal
+from fractions import Fraction
 
 sys.dont_write_bytecode = True
 sys.path.insert(0, os.path.join(os.path.dirname(os.path.abspath(__file__)), "..", "legacy"))
@@ -21,6 +22,16 @@ def tile(west, south, rows):
     """Makes a tile of 1 m cells. The rows start at the north."""
     header = f"ncols {len(rows)} nrows {len(rows)} xllcenter {west} yllcenter {south} cellsize 1 "
     return parse_tile((header + " ".join(str(height) for row in rows for height in row)).encode())
+
+
+def reading_of(word, nodata):
+    """Returns the height that a word in a tile is taken for, or else "hole" or "impossible"."""
+    text = f"ncols 1 nrows 1 xllcenter 0 yllcenter 0 cellsize 1 NODATA_value {nodata} {word}"
+    try:
+        [height] = parse_tile(text.encode()).heights
+    except TileError as error:
+        return "impossible" if "possible height" in str(error) else error
+    return "hole" if math.isnan(height) else height
 
 
 def region_of(*tiles):
@@ -87,6 +98,36 @@ class Reading(unittest.TestCase):
             heights = parse_tile(text.encode()).heights
             self.assertTrue(math.isnan(heights[0]))
             self.assertEqual(list(heights[1:]), [2, 3, -9999])
+
+    def test_a_hole_is_nodata_itself_or_an_impossible_height_within_a_thousandth_of_it(self):
+        # Some of these straddle the limit on heights, and some the limit on floats.
+        usual = ["0", "9999", "999500", "1e6", "1000500", "3.4028235e38", "1.79769313486232e308"]
+        errors = ["0", "1e-9", "1e-4", "0.000999999999", "0.001", "0.001000000001", "0.0011", "2"]
+        rng, misread = random.Random(1), []
+        for _ in range(5000):
+            drawn = f"{rng.uniform(1, 10):.{rng.randint(0, 12)}f}e{rng.randint(0, 307)}"
+            nodata = rng.choice([-1, 1]) * Decimal(rng.choice([drawn, rng.choice(usual)]))
+            value = nodata * (1 + rng.choice([-1, 1]) * Decimal(rng.choice(errors)))
+
+            if float(value) == float(nodata):
+                expected = "hole"
+            elif abs(value) <= 10**6:
+                expected = float(value)
+            elif abs(Fraction(value) / Fraction(nodata) - 1) <= Fraction(1, 1000):
+                expected = "hole"
+            else:
+                expected = "impossible"
+            if reading_of(value, nodata) != expected:
+                misread.append((value, nodata))
+        self.assertEqual(misread, [])
+
+    def test_nothing_is_near_a_number_that_isnt_finite(self):
+        for odd in ["inf", "-inf", "nan", "-1e9999999", "-1e" + "9" * 30]:
+            for finite in ["-3.4e38", "-1.7976931348623157e308"]:
+                self.assertEqual(reading_of(odd, nodata=finite), "impossible", odd)
+                self.assertEqual(reading_of(finite, nodata=odd), "impossible", odd)
+            self.assertEqual(reading_of(odd, nodata=odd), "hole", odd)
+            self.assertEqual(reading_of(7, nodata=odd), 7, odd)
 
     def test_a_malformed_tile_is_explained(self):
         for before, after, message in [

@@ -4,12 +4,14 @@ import random
 import re
 import sys
 import unittest
+from decimal import Decimal
 
 sys.dont_write_bytecode = True
-from harness import ServiceTest, rough, tile_text
+from harness import NODATA, ServiceTest, rough, tile_text
 
 BYTE_ORDER_MARK = "\ufeff"
 LOWEST_FLOAT32 = "-3.4028234663852886e+38"
+LOWEST_FLOAT64 = "-1.7976931348623157e+308"
 HEADING = "     distance            x            y       height\n"
 
 
@@ -35,11 +37,13 @@ def is_number(text):
 
 def respelled(text, rng):
     """Returns one of harness's tiles as another program might have written it."""
-    lines = text.splitlines()
-    fields = [rng.choice([str.lower, str.upper])(line) for line in rng.sample(lines[:5], 5)]
+    nodata = Decimal(rng.choice([LOWEST_FLOAT32, LOWEST_FLOAT64, "3.4028235e38", "-2147483648"]))
+    text = re.sub(str(NODATA), lambda _: f"{nodata:.{rng.randint(3, 16)}e}", text)
+    lines = [f"NODATA_value {nodata:.{rng.choice([14, 16])}e}", *text.splitlines()]
+    fields = [rng.choice([str.lower, str.upper])(line) for line in rng.sample(lines[:6], 6)]
     start = rng.choice(["", BYTE_ORDER_MARK]) + rng.choice(["", "", " ", "\n"])
     gap, line_break = rng.choice([" ", "\t", "   "]), rng.choice(["\n", "\r\n"])
-    return start + "".join(line.replace(" ", gap) + line_break for line in fields + lines[5:])
+    return start + "".join(line.replace(" ", gap) + line_break for line in fields + lines[6:])
 
 
 class CutOff(ServiceTest):
