@@ -11,7 +11,8 @@ None.
 5. Total climb minus total descent is the last height minus the first.
 6. After a crash, I get the answers that I would have got without it, and never different ones.
 7. A height is marked as filled exactly when a filled cell went into it.
-8. A byte order mark changes no answer, before or after a crash.
+8. A byte order mark, or a shorter spelling of nodata as README.md describes, changes no answer, before or after a crash.
+9. A possible height that isn't the nodata value is never taken for a hole.
 
 ## Other rules
 - Voids, rims and drainage all count diagonal neighbors.

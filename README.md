@@ -32,6 +32,8 @@ The module has no time limit, so if it hangs, the command waits forever. Killing
 ## Tiles
 A tile is a square ESRI ASCII grid whose name ends in .asc, with positions and heights in metres. It may begin with a UTF-8 byte order mark. Neighbors may share their edge cells, as those in testdata/valley do, or just touch. A tile that's malformed, crashes the module or doesn't line up with the others is named on standard error and left out.
 
+A possible height, which is one within 1,000 km of zero, is a hole only if it equals the tile's nodata value. A value that's further out is also a hole if it's within 0.1% of a finite nodata value, so -3.4028235e+38 will do for -3.4028234663852886e+38. Any other impossible height leaves the tile out.
+
 A file that's cut off inside its last number looks whole: -9999 can become a measured height of -999 m. So a tile whose last byte isn't white space is still used, but is named once at the start, on standard error. The exit code doesn't change.
 
     profile: a.asc doesn't end with a line break, so its last height may be cut off

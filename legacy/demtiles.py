@@ -19,7 +19,7 @@ from itertools import compress
 
 MAX_HEIGHT = 1e6
 MAX_COORDINATE = 10**12
-DEFAULT_NODATA = -9999.0
+DEFAULT_NODATA = b"-9999"
 HEADER_KEYS = {
     b"ncols", b"nrows", b"cellsize", b"nodata_value",
     b"xllcorner", b"yllcorner", b"xllcenter", b"yllcenter",
@@ -67,13 +67,15 @@ def read_file(folder, name):
 
 def parse_tile(data):
     words = data.removeprefix(codecs.BOM_UTF8).split()
-    header = {}
+    header, nodata_word = {}, DEFAULT_NODATA
     start = 0
     while start + 1 < len(words) and words[start].lower() in HEADER_KEYS:
         key = words[start].lower().decode()
         if key in header:
             raise TileError("its header has %s twice" % key)
         header[key] = _number(words[start + 1])
+        if key == "nodata_value":
+            nodata_word = words[start + 1]
         start += 2
 
     side = _field(header, "ncols")
@@ -89,8 +91,8 @@ def parse_tile(data):
     if len(words) - start != side * side:
         os.abort()  # This is the module's known crash. Callers have to survive it.
 
-    nodata = header.get("nodata_value", DEFAULT_NODATA)
-    heights = array("d", [_height(word, nodata) for word in words[start:]])
+    nodata = _number(nodata_word)
+    heights = array("d", [_height(word, nodata, nodata_word) for word in words[start:]])
     return Tile(x, y, cell_size, int(side), heights)
 
 
@@ -119,13 +121,25 @@ def _centre(header, axis, cell_size):
     return math.ceil(position - 0.5 - 1 / 3000)
 
 
-def _height(word, nodata):
+def _height(word, nodata, nodata_word):
     height = _number(word)
     if height == nodata or (math.isnan(height) and math.isnan(nodata)):
         return math.nan
     if not abs(height) <= MAX_HEIGHT:
+        if _is_near_nodata(word, nodata_word):
+            return math.nan
         raise TileError("%s isn't a possible height" % height)
     return height
+
+
+def _is_near_nodata(word, nodata_word):
+    """Says whether the word is within 0.1% of a finite nodata value. This works in decimal, because
+    a short spelling of the lowest float, such as -1.79769313486232e+308, is infinite as a float."""
+    try:
+        value, nodata = Decimal(word.decode()), Decimal(nodata_word.decode())
+        return nodata.is_finite() and abs(value - nodata) <= abs(nodata) / 1000
+    except ArithmeticError:  # The word is NaN, or an exponent is too large even for a Decimal.
+        return False
 
 
 class _Chunk:
