@@ -56,6 +56,8 @@ The proofs stop at the module. They take its cells as they come, once rounded to
 
 **Only tested:**
 - Everything in Python, which includes finding voids and rims, leaving no pits and giving a shared cell one height. test/test_fills.py holds the printed heights and marks to voids and rims that it works out from the tiles, on a thousand small regions whose tiles disagree where they overlap. On 500 more, it hides patches of known ground, and checks that water stands no deeper on the measured cells than it did before.
+- That a fill has no needless notch. On 4,000 small regions, test/test_notches.py checks that each notch is level with a rim cell whose water can't run downhill, or has no other way out. It doesn't count a way through a second void that has a rim cell at that same height, where a needless notch is known to be possible (see NOTES.md).
 - That the module says the same after a crash. The tests kill the real one while it's idle, while it loads, and in each batch of a long request, and they move, damage and restore the folder in between.
 - The sandbox. test/test_sandbox.py has the module try to read files outside the folder and change those in it, before and after a crash.
+- Reading the tiles. test/test_reading.py cuts off their ends at every byte, and checks that byte order marks and shorter spellings of nodata change no answer, before or after a crash. test/test_demtiles.py checks which values are holes.
 - Reading requests, choosing the tiles, rounding the module's heights to millimetres, and writing the table and the JSON.

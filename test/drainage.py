@@ -48,6 +48,36 @@ def rim_drains(void, rim, ground, height_of):
     )
 
 
+def even_fill(cell, ground):
+    """Returns a void cell's height before any channel is cut: the mean of the measured cells that
+    it sees in eight directions, weighted by nearness. That's minus infinity if it sees none."""
+    weights = {}
+    for seen in around([cell], ground) - {cell}:
+        east, north = seen[0] - cell[0], seen[1] - cell[1]
+        while ground.get(seen) == NODATA:
+            seen = (seen[0] + east, seen[1] + north)
+        if seen in ground:
+            weights[seen] = 1 / math.dist(cell, seen)
+    total = sum(ground[seen] * weight for seen, weight in weights.items())
+    return total / sum(weights.values()) if weights else -math.inf
+
+
+def runs_downhill(cell, ground):
+    return any(NODATA != ground[other] < ground[cell] for other in around([cell], ground))
+
+
+def at_edge(cells, ground):
+    return {cell for cell in cells if len(around([cell], ground)) < 9}
+
+
+def spread(start, wet, ground):
+    """Returns those of the `wet` cells that water gets to from the start."""
+    reached = added = set(start)
+    while added := (around(added, ground) & wet) - reached:
+        reached = reached | added
+    return reached
+
+
 def water_levels(ground, drains):
     """Returns how high water must rise at each cell to get to a drain or off the edge."""
     near = {cell: around([cell], ground) for cell in ground}

@@ -1,10 +1,73 @@
 #!/usr/bin/env python3
 """Checks that a fill gets no channel that the water doesn't need."""
+import random
 import sys
 import unittest
 
 sys.dont_write_bytecode = True
-from harness import NODATA as N, ServiceTest, tile_text
+from drainage import at_edge, even_fill, runs_downhill, spread, voids
+from harness import ServiceTest, tile_text
+from test_demtiles import N, cut_tile, filled
+
+REGIONS = 4000
+
+
+def rough_region(seed):
+    """Returns ground with a few voids, and the region that's filled from its 3 or 4 tiles. That's
+    inside one of the module's chunks, or touches or crosses their borders."""
+    rng = random.Random(seed)
+    side, top = rng.randint(3, 6), rng.choice([8, 30, 10**6])
+    west, south = [rng.choice([10, 64 - rng.randint(0, 2 * side), -side]) for _ in range(2)]
+    corners = [(west + x, south + y) for x in (0, side) for y in (0, side)]
+    corners = rng.sample(corners, rng.randint(3, 4))
+    ground = {
+        (x + c, y + r): rng.randint(0, top)
+        for x, y in corners for c in range(side) for r in range(side)
+    }
+    ground |= dict.fromkeys(rng.sample(list(ground), rng.randint(1, len(ground) // 8)), N)
+    return ground, filled(*[cut_tile(ground, x, y, side) for x, y in corners])
+
+
+def has_another_way(source, void, rim, ground, height_of):
+    """Says that water on a rim cell can do without the void. Rising no higher than that cell, it
+    gets to everywhere that a channel could take it. All the region's edges count as one place."""
+    level = ground[source]
+    wet = {cell for cell in ground.keys() - void if height_of(cell) <= level}
+    for other_void, other_rim in voids(ground):
+        # Either void could be the one to let this water out. NOTES.md asks about such ties.
+        if any(ground[cell] == level for cell in other_rim):
+            wet -= other_void
+
+    reached = spread([source], wet, ground)
+    if at_edge(reached, ground):
+        reached = spread(at_edge(wet, ground), wet, ground)
+    elif at_edge(void, ground):
+        return False
+    return rim & wet <= reached
+
+
+class RoughGround(unittest.TestCase):
+    def test_every_notch_is_for_water_that_cant_run_downhill_or_has_no_other_way(self):
+        notch_count, needless = 0, []
+        for seed in range(REGIONS):
+            ground, region = rough_region(seed)
+            for void, rim in voids(ground):
+                notches = {
+                    region.height(cell) for cell in void
+                    if region.height(cell) < even_fill(cell, ground) - 1e-6
+                }
+                notch_count += len(notches)
+                needed = {
+                    ground[cell] for cell in rim
+                    if ground[cell] in notches and not (
+                        runs_downhill(cell, ground)
+                        and has_another_way(cell, void, rim, ground, region.height)
+                    )
+                }
+                if notches != needed:
+                    needless.append(seed)
+        self.assertEqual(needless, [])
+        self.assertGreater(notch_count, REGIONS)
 
 
 class Ridges(ServiceTest):
@@ -41,6 +104,19 @@ class Ridges(ServiceTest):
 
     def test_a_pond_that_reaches_two_voids_at_the_same_height_gets_one_notch(self):
         self.assertEqual(self.bank_of_pond(north_rim=20), [50, 20, 50, 39.749, 50])
+
+    def test_a_tie_between_two_voids_can_still_leave_a_needless_notch(self):
+        # This is NOTES.md's open question. The pond can leave by the north void, which fills to 17.
+        rows = [
+            [50, 50,  0,  0,  0,  0],
+            [50, 50, 50,  N,  1,  0],
+            [50, 15, 20, 50,  1,  0],
+            [50, 50, 50,  N, 50, 50],
+            [50, 50, 50, 50, 50, 50],
+            [40, 40, 40, 40, 40, 40],
+        ]
+        self.assertEqual(self.heights_along("13 12 13 14 1", rows), [20, 50, 16.966])
+        self.assertEqual(self.heights_along("13 13 13 11 1", rows[::-1]), [41.819, 50, 16.966])
 
 
 if __name__ == "__main__":
