@@ -1,7 +1,7 @@
 # Notes
 
 ## Open questions
-- **May fills change, to drop a needless notch where two voids tie?** The ticket says that today's fills keep rule 10 and shouldn't change, so they haven't. But they break it in one case. Where a pond reaches two voids at exactly the same height, as when they share a rim cell, one may get a notch although the water can already leave through the other's fill. The last test of `Ridges` in test/test_notches.py has a ridge that's lowered from 41.819 m to 20 m, while its mirror image isn't. On random rough ground it's about one notch in a thousand. A mend would let the water that can already cross go first, in `_release_ponds`.
+- **May fills change, to drop a needless notch where two voids tie?** Fills are meant to keep rule 10 and to stay as they are, and in one case they can't do both. Today they stay. Where a pond reaches two voids at exactly the same height, as when they share a rim cell, one may get a notch although the water can already leave through the other's fill. The last test of `Ridges` in test/test_notches.py has a ridge that's lowered from 41.819 m to 20 m, while its mirror image isn't. On random rough ground it's about one notch in a thousand. A mend would let the water that can already cross go first, in `_release_ponds`.
 
 ## Rules that must always hold
 1. A filled cell is never lower than the lowest measured cell on its void's rim. This stands over SPEC.md's opening, "never sits below any neighbor", so a fill may be lower than some of its neighbors.
