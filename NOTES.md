@@ -1,8 +1,5 @@
 # Notes
 
-## Open questions
-- **May fills change, to drop a needless notch where two voids tie?** Fills are meant to keep rule 10 and to stay as they are, and in one case they can't do both. Today they stay. Where a pond reaches two voids at exactly the same height, as when they share a rim cell, one may get a notch although the water can already leave through the other's fill. The last test of `Ridges` in test/test_notches.py has a ridge that's lowered from 41.819 m to 20 m, while its mirror image isn't. On random rough ground it's about one notch in a thousand. A mend would let the water that can already cross go first, in `_release_ponds`.
-
 ## Rules that must always hold
 1. A filled cell is never lower than the lowest measured cell on its void's rim. This stands over SPEC.md's opening, "never sits below any neighbor", so a fill may be lower than some of its neighbors.
 2. Filling never creates a pit, either in the void or beside it, and never deepens one that the survey has. This is a rule of its own, which the first doesn't imply.
@@ -13,7 +10,7 @@
 7. A height is marked as filled exactly when a filled cell went into it.
 8. A byte order mark, or a shorter spelling of nodata as README.md describes, changes no answer, before or after a crash.
 9. A possible height that isn't the nodata value is never taken for a hole.
-10. A fill has no notch where the water on every side runs downhill from the rim and has another way out. The open question has the one known exception.
+10. A fill has no notch where the water on every side runs downhill from the rim and has another way out. The one exception is a known fault, where two voids tie, which README.md lists. Fills may change to mend it.
 
 ## Other rules
 - Voids, rims and drainage all count diagonal neighbors.

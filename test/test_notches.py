@@ -34,7 +34,7 @@ def has_another_way(source, void, rim, ground, height_of):
     level = ground[source]
     wet = {cell for cell in ground.keys() - void if height_of(cell) <= level}
     for other_void, other_rim in voids(ground):
-        # Either void could be the one to let this water out. NOTES.md asks about such ties.
+        # Either void could be the one to let this water out. Such ties are README.md's known fault.
         if any(ground[cell] == level for cell in other_rim):
             wet -= other_void
 
@@ -106,7 +106,7 @@ class Ridges(ServiceTest):
         self.assertEqual(self.bank_of_pond(north_rim=20), [50, 20, 50, 39.749, 50])
 
     def test_a_tie_between_two_voids_can_still_leave_a_needless_notch(self):
-        # This is NOTES.md's open question. The pond can leave by the north void, which fills to 17.
+        # This is README.md's known fault. The pond can leave by the north void, which fills to 17.
         rows = [
             [50, 50,  0,  0,  0,  0],
             [50, 50, 50,  N,  1,  0],
