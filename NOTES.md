@@ -3,7 +3,7 @@
 ## Rules that must always hold
 1. A filled cell is never lower than the lowest measured cell on its void's rim. This stands over SPEC.md's opening, "never sits below any neighbor", so a fill may be lower than some of its neighbors.
 2. Filling never creates a pit, either in the void or beside it, and never deepens one that the survey has. This is a rule of its own, which the first doesn't imply.
-3. Samples fall at exactly the spacing that I asked for, plus the two endpoints.
+3. Samples fall at exactly the spacing that I asked for, plus the two endpoints and any waypoints between them, and no distance gets two. The spacing never restarts or drifts at a waypoint, and no waypoint is skipped.
 4. A point on a seam has one height, whichever tile I come from.
 5. Total climb minus total descent is the last height minus the first.
 6. After a crash, I get the answers that I would have got without it, and never different ones.
@@ -11,6 +11,8 @@
 8. A byte order mark, or a shorter spelling of nodata as README.md describes, changes no answer, before or after a crash.
 9. A possible height that isn't the nodata value is never taken for a hole.
 10. A fill has no notch where the water on every side runs downhill from the rim and has another way out. The one exception is a known fault, where two voids tie, which README.md lists. Fills may change to mend it.
+11. Every steep step of a trail is in exactly one reported stretch, and no other step is in any.
+12. A trail of two waypoints has the distances, positions, heights, filled marks, climb and descent of the plain request.
 
 ## Other rules
 - Voids, rims and drainage all count diagonal neighbors.
@@ -23,9 +25,17 @@
 - A tile's position is rounded to the millimetre. Its cellsize has to be a whole number of millimetres, and its heights within 1,000 km of zero. Nodata is -9999 unless its header says otherwise.
 - Hidden files and subfolders aren't read. A tile that's a link to a file of yours outside the folder is left out.
 - The ground reaches the outer border of the outermost cells. If any sample has no ground, the whole request is refused.
-- Endpoints are rounded to the millimetre, and must be within 1,000,000 km of zero. A spacing that isn't a whole number of millimetres is refused.
+- Endpoints and waypoints are rounded to the millimetre, and must be within 1,000,000 km of zero. A spacing that isn't a whole number of millimetres is refused.
 - Distance is horizontal. Climb and descent count only what the samples show.
-- A line of no length has one sample. A blank request gets no answer.
+- A line or a trail of no length has one sample. A blank request gets no answer.
+- A request is a trail only if its first word is `trail`, in lower case.
+- Each leg of a trail has its length and positions rounded as a line's are, and distance runs on from those rounded lengths. Waypoints are numbered from 1, and a sample on several has the first one's number.
+- A trail's steps run between the multiples of the spacing, and waypoints don't cut them. A last step that's shorter than half the spacing joins the step before, if there is one.
+- A grade is rounded to one decimal, halves away from zero, and is never -0.0. Grades are compared as rounded, so a step that shows as exactly the limit isn't steep.
+- A steep stretch is a whole run of steep steps that all climb or all descend, and its grade is from end to end.
+- A tie for lowest, highest or steepest goes to the first. Such a line, or a stretch's, is marked as filled if any of its samples is, including its ends and waypoints.
+- A limit is from 0 to 1000, with at most one decimal. Like a spacing, it's judged by its value and never rounded, so 8.50 and 1e1 will do, and 8.25 won't.
+- A trail is refused for the first of these: too few numbers or half a waypoint, the leftmost bad number, too many samples counting those at waypoints, and the first sample with no ground.
 - A call to the module is tried three times. After three crashes the request is refused, or at the start the tile is left out, and the next request tries again.
 - A module that hangs gets no time limit.
 - If any byte of a tile's file has changed by the time of a reload, requests are refused until the file or its whole folder is put back.
