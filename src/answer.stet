@@ -11,18 +11,18 @@ data ErrorReport is Json { error: Text }
 
 fn row_of(sample: Sample) -> Row {
   Row {
-    distance: metres(sample.distance),
-    x: metres(sample.point.x),
-    y: metres(sample.point.y),
+    distance: metres(sample.station.distance),
+    x: metres(sample.station.point.x),
+    y: metres(sample.station.point.y),
     height: metres(sample.ground.height),
     filled: sample.ground.is_filled,
   }
 }
 
 spec fn shows(row: Row, sample: Sample) -> Bool {
-  row.distance.units == sample.distance
-    and row.x.units == sample.point.x
-    and row.y.units == sample.point.y
+  row.distance.units == sample.station.distance
+    and row.x.units == sample.station.point.x
+    and row.y.units == sample.station.point.y
     and row.height.units == sample.ground.height
     and row.filled == sample.ground.is_filled
 }

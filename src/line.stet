@@ -1,5 +1,5 @@
-// Works out where a profile's samples fall.
-import ./units { Coordinate, Point, Spacing, max_coordinate }
+// Measures a straight line, and finds the points along it.
+import ./units { Coordinate, Point, max_coordinate }
 
 // This is more than the diagonal of the whole map.
 const max_length = 3 * max_coordinate
@@ -41,46 +41,23 @@ pub fn Line.new(start: Point, end: Point) -> Line {
   Line { start, end, length: nearest_root(east * east + north * north) }
 }
 
-// Counts the multiples of the spacing that are short of the end, and the end itself.
-pub fn Line.sample_count(self, spacing: Spacing) -> Int {
-  claim (result - 2) * spacing < @length <= (result - 1) * spacing
-
-  @length.ceil_div(spacing) + 1
-}
-
-pub fn Line.distances(self, spacing: Spacing) -> List<Distance> {
-  claim are_spaced(result, spacing, @length)
-
-  var distances = List<Distance>()
-  for index in 0..@sample_count(spacing) - 1 { distances.push(index * spacing) }
-  distances.push(@length)
-  distances
-}
-
-// Says that the samples run from one end to the other. Each is exactly one spacing after the one
-// before, except that the last gap may be shorter.
-pub spec fn are_spaced(distances: [Int], spacing: Int, length: Int) -> Bool {
-  last = distances.size - 1
-  last >= 0
-    and distances[0] == 0
-    and distances[last] == length
-    and (every index in 0..last { distances[index] == index * spacing })
-    and (last == 0 or 0 < length - distances[last - 1] <= spacing)
-}
-
 // Returns the point at this distance from the start, to the nearest millimetre.
 pub fn Line.point_at(self, distance: Distance) -> Point {
   require distance <= @length
-  claim if distance == 0 { result == @start }
-  claim if distance == @length { result == @end }
-  claim is_part_way(result.x, @start.x, @end.x, distance, @length)
-  claim is_part_way(result.y, @start.y, @end.y, distance, @length)
+  claim @is_point_at(distance, result)
 
   if @length == 0 { return @start }
   Point {
     x: part_way(@start.x, @end.x, distance, @length),
     y: part_way(@start.y, @end.y, distance, @length),
   }
+}
+
+pub spec fn Line.is_point_at(self, distance: Int, point: Point) -> Bool {
+  (distance != 0 or point == @start)
+    and (distance != @length or point == @end)
+    and is_part_way(point.x, @start.x, @end.x, distance, @length)
+    and is_part_way(point.y, @start.y, @end.y, distance, @length)
 }
 
 // Says that `at` is within half a millimetre of from + (to - from) * part / whole.

@@ -1,7 +1,7 @@
-// Cuts a profile: the ground at each sample of a line, with the total climb and descent.
+// Cuts a profile: the ground at each sample of a request, with the total climb and descent.
 import ./grid { Grid, Ground, Index, Terrain, far_cells_dont_matter }
-import ./line { Distance, Line, are_spaced }
 import ./request { Request }
+import ./route { Station }
 import ./units { Point }
 
 // A slip in the spacing mustn't exhaust the memory of a service that takes minutes to restart.
@@ -10,7 +10,7 @@ pub const max_samples = 1_000_000
 // Cells are looked up for this many samples at a time.
 const batch_size = 4096
 
-pub data Sample { distance: Distance, point: Point, ground: Ground }
+pub data Sample { station: Station, ground: Ground }
 
 pub type Profile {
   pub readonly samples: List<Sample> = [],
@@ -44,21 +44,21 @@ fn Profile.add(edit self, sample: Sample) {
   @samples.push(sample)
 }
 
-pub type CutError = too_many_samples(Int) | no_ground(Point)
+pub type CutError = too_many_samples(i128) | no_ground(Point)
 
-// Returns each cell that counts toward the samples at these distances, once.
-fn cells_for(line: Line, distances: [Distance], grid: Grid) -> List<Index> {
-  claim every distance in distances {
-    every cell in grid.cells_around(line.point_at(distance)) { result.has(cell) }
+// Returns each cell that counts toward the samples at these stations, once.
+fn cells_for(stations: [Station], grid: Grid) -> List<Index> {
+  claim every station in stations {
+    every cell in grid.cells_around(station.point) { result.has(cell) }
   }
 
   var cells = Set<Index>()
-  for index, distance in distances {
-    invariant every earlier in distances[..index] {
-      every cell in grid.cells_around(line.point_at(earlier)) { cells.has(cell) }
+  for index, station in stations {
+    invariant every earlier in stations[..index] {
+      every cell in grid.cells_around(earlier.point) { cells.has(cell) }
     }
 
-    shares = grid.shares(line.point_at(distance))
+    shares = grid.shares(station.point)
     spec before = cells
     for at, share in shares {
       invariant every cell in before { cells.has(cell) }
@@ -84,17 +84,7 @@ spec fn was_fetched_from(terrain: Terrain) -> Bool {
 // `look_up` returns the ground of each of the given cells that has any.
 pub fn cut<E>(request: Request, grid: Grid, look_up: fn([Index]) -> Terrain fails E) -> Profile {
   claim if succeeds {
-    are_spaced(
-      result.samples.map(sample => sample.distance),
-      request.spacing,
-      Line(request.start, request.end).length,
-    )
-  }
-
-  claim if succeeds {
-    every sample in result.samples {
-      sample.point == Line(request.start, request.end).point_at(sample.distance)
-    }
+    result.samples.map(sample => sample.station) == request.route.stations(request.spacing)
   }
 
   // Each sample has the ground that the whole terrain gives its point, however it's cut into
@@ -102,46 +92,47 @@ pub fn cut<E>(request: Request, grid: Grid, look_up: fn([Index]) -> Terrain fail
   claim if succeeds {
     every terrain: Terrain {
       if was_fetched_from(terrain) {
-        every sample in result.samples { grid.is_ground_at(sample.point, terrain, sample.ground) }
+        every sample in result.samples {
+          grid.is_ground_at(sample.station.point, terrain, sample.ground)
+        }
       }
     }
   }
 
   // A request is only refused for a reason.
   claim if fails {
-    asked = Line(request.start, request.end)
-    asked.sample_count(request.spacing) > max_samples or fetch failed _ or every terrain: Terrain {
-      if was_fetched_from(terrain) {
-        any distance in asked.distances(request.spacing) {
-          not grid.has_ground(asked.point_at(distance), terrain)
+    request.route.station_count(request.spacing) > max_samples
+      or fetch failed _
+      or every terrain: Terrain {
+        if was_fetched_from(terrain) {
+          any station in request.route.stations(request.spacing) {
+            not grid.has_ground(station.point, terrain)
+          }
         }
       }
-    }
   }
 
-  line = Line(request.start, request.end)
-  count = line.sample_count(request.spacing)
+  count = request.route.station_count(request.spacing)
   if count > max_samples { fail CutError.too_many_samples(count) }
 
-  distances = line.distances(request.spacing)
+  stations = request.route.stations(request.spacing)
   var profile = Profile {}, cells = Terrain()
-  for index, distance in distances {
+  for index, station in stations {
     invariant profile.samples.size == index
-    invariant every at, sample in profile.samples {
-      sample.distance == distances[at] and sample.point == line.point_at(sample.distance)
-    }
-
+    invariant every at, sample in profile.samples { sample.station == stations[at] }
     invariant every terrain: Terrain {
       if was_fetched_from(terrain) {
-        every sample in profile.samples { grid.is_ground_at(sample.point, terrain, sample.ground) }
+        every sample in profile.samples {
+          grid.is_ground_at(sample.station.point, terrain, sample.ground)
+        }
       }
     }
 
     // `cells` is right for the rest of this batch.
     invariant every terrain: Terrain {
       if was_fetched_from(terrain) {
-        every at in index..min(index.round_up(batch_size), distances.size) {
-          every cell in grid.cells_around(line.point_at(distances[at])) {
+        every at in index..min(index.round_up(batch_size), stations.size) {
+          every cell in grid.cells_around(stations[at].point) {
             cells.get(cell) == terrain.get(cell)
           }
         }
@@ -149,10 +140,10 @@ pub fn cut<E>(request: Request, grid: Grid, look_up: fn([Index]) -> Terrain fail
     }
 
     if index % batch_size == 0 {
-      cells = fetch(cells_for(line, distances[index..].first_items(batch_size), grid), look_up)
+      cells = fetch(cells_for(stations[index..].first_items(batch_size), grid), look_up)
     }
 
-    point = line.point_at(distance)
+    point = station.point
     prove every terrain: Terrain {
       if was_fetched_from(terrain) {
         grid.has_ground(point, terrain) == grid.has_ground(point, cells) and every ground: Ground {
@@ -164,7 +155,7 @@ pub fn cut<E>(request: Request, grid: Grid, look_up: fn([Index]) -> Terrain fail
     }
 
     ground = grid.ground_at(point, cells) else fail CutError.no_ground(point)
-    profile.add(Sample { distance, point, ground })
+    profile.add(Sample { station, ground })
   }
 
   profile

@@ -1,7 +1,8 @@
 // Reads a request, which is a line of the form "X1 Y1 X2 Y2 SPACING", all in metres.
+import ./route { Route }
 import ./units { Coordinate, Metres, Point, Spacing }
 
-pub data Request { start: Point, end: Point, spacing: Spacing }
+pub data Request { route: Route, spacing: Spacing }
 
 pub table BadRequest | message: Str {
   wrong_shape        | "expected five numbers: X1 Y1 X2 Y2 SPACING"
@@ -23,9 +24,10 @@ fn parse_spacing(word: [u8]) -> Spacing? { Spacing.of((try Metres.read(try word.
 
 pub fn parse(line: [u8]) -> Request {
   [x1, y1, x2, y2, spacing] = line.words().list() else fail BadRequest.wrong_shape
+  start = parse_point(x1, y1) else fail BadRequest.bad_coordinate
+  end = parse_point(x2, y2) else fail BadRequest.bad_coordinate
   Request {
-    start: parse_point(x1, y1) else fail BadRequest.bad_coordinate,
-    end: parse_point(x2, y2) else fail BadRequest.bad_coordinate,
+    route: Route([start, end]),
     spacing: parse_spacing(spacing) else fail BadRequest.bad_spacing,
   }
 }

@@ -1,14 +1,13 @@
 test "a request is read in millimetres" {
   expect parse(" 1 -2.5\t3e2  4.00061 0.25") == Request {
-    start: Point { x: 1000, y: -2500 },
-    end: Point { x: 300_000, y: 4001 },
+    route: Route([Point { x: 1000, y: -2500 }, Point { x: 300_000, y: 4001 }]),
     spacing: 250,
   }
 }
 
 test "any request reads back as it was written" (start: Point, end: Point, spacing: Spacing) {
   numbers = [start.x, start.y, end.x, end.y, spacing].map(length => "{units.metres(length)}")
-  expect parse(numbers.join(" ")) == Request { start, end, spacing }
+  expect parse(numbers.join(" ")) == Request { route: Route([start, end]), spacing }
 }
 
 test "a request has five numbers" {

@@ -1,0 +1,57 @@
+// Says where a route's stations should be. None of this runs.
+part of route
+
+// Returns the distance along the route to the waypoint at this index.
+pub spec fn Route.distance_to(self, at: Int) -> Int {
+  @legs.first_items(max(at, 0)).sum(leg => leg.length)
+}
+
+// Counts the start, and for each of the first legs that has any length, its end and the multiples
+// of the spacing that are strictly inside it.
+spec fn Route.stations_needed(self, spacing: Spacing, leg_count: Int) -> Int {
+  if leg_count <= 0 { return 1 }
+  from = @distance_to(leg_count - 1)
+  to = @distance_to(leg_count)
+  @stations_needed(spacing, leg_count - 1)
+    + if to > from { (to - 1) / spacing - from / spacing + 1 } else { 0 }
+}
+
+// Says that the stations run from one end to the other, with no distance twice. No gap passes over
+// a multiple of the spacing, and only a waypoint's station can be off one.
+pub spec fn are_spaced(stations: [Station], spacing: Spacing, length: Int) -> Bool {
+  stations.size >= 1
+    and stations[0].distance == 0
+    and stations[stations.size - 1].distance == length
+    and (every at in 1..stations.size {
+      before = stations[at - 1].distance
+      before < stations[at].distance <= (before / spacing + 1) * spacing
+    })
+    and every station in stations {
+      station.distance % spacing == 0 or station.waypoint is not none
+    }
+}
+
+// Says that the station is where a line of its own would put it, on whichever leg it's on.
+spec fn Route.is_placed(self, station: Station) -> Bool {
+  every at, leg in @legs {
+    along = station.distance - @distance_to(at)
+    if 0 <= along <= leg.length { leg.is_point_at(along, station.point) }
+  }
+}
+
+// Says that a station's number, if it has one, is that of the first waypoint at its distance.
+spec fn Route.is_numbered(self, station: Station) -> Bool {
+  number = station.waypoint else return true
+  1 <= number <= @waypoints.size
+    and @distance_to(number - 1) == station.distance
+    and (number == 1 or @distance_to(number - 2) < station.distance)
+}
+
+// Says that the waypoint at this index has a numbered station, at its distance and its very point.
+spec fn Route.is_visited(self, at: Int, stations: [Station]) -> Bool {
+  any station in stations {
+    station.distance == @distance_to(at)
+      and station.point == @waypoints.get(at)
+      and station.waypoint is not none
+  }
+}
