@@ -6,6 +6,9 @@ pub const max_coordinate = 1_000_000_000_000
 pub type Coordinate = Int where -max_coordinate <= it <= max_coordinate
 pub type Spacing = Int where it >= 1
 
+// A grade is a whole number of tenths of a percent, so it's compared as it's shown.
+pub type Grade = Int
+
 pub data Point { x: Coordinate, y: Coordinate }
 
 // The form in which people read and write a length.

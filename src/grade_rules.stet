@@ -1,0 +1,41 @@
+// Says what a trail's steps and grades should be. None of this runs, and none of it calls the code
+// that it judges.
+part of grades
+
+// Says that the grade is 1000 * rise / run to the nearest whole number, with halves away from zero.
+spec fn is_grade(grade: Int, rise: Int, run: Int) -> Bool {
+  excess = 2 * (grade * run - 1000 * rise)
+  if rise >= 0 { -run < excess <= run } else { -run <= excess < run }
+}
+
+// Says that the grade is from end to end, and that the span is filled if any of its samples is.
+pub spec fn is_measured(span: Span, samples: [Sample]) -> Bool {
+  if not (span.first < span.last < samples.size) { return false }
+  rise = samples[span.last].ground.height - samples[span.first].ground.height
+  run = samples[span.last].station.distance - samples[span.first].station.distance
+  is_grade(span.grade, rise, run)
+    and span.is_filled == samples[span.first..=span.last].any(sample => sample.ground.is_filled)
+}
+
+// Returns the index of the sample that the steps reach.
+pub spec fn end_of(steps: [Span]) -> Int { steps.last()?.last else 0 }
+
+// Says that the first step begins at the first sample, and each other where the one before ends.
+pub spec fn are_joined(steps: [Span]) -> Bool {
+  every at, step in steps {
+    step.first == if at == 0 { 0 } else { steps[at - 1].last }
+  }
+}
+
+// Says that this sample is on a multiple of the spacing, with half a spacing or more still to go.
+spec fn is_cut(samples: [Sample], at: Int, spacing: Spacing) -> Bool {
+  if not (0 <= at < samples.size) { return false }
+  distance = samples[at].station.distance
+  distance % spacing == 0 and 2 * (samples[samples.size - 1].station.distance - distance) >= spacing
+}
+
+// Says that the step ends at the next cut, or at the trail's end if there's none.
+pub spec fn is_one_step(step: Span, samples: [Sample], spacing: Spacing) -> Bool {
+  (step.last == samples.size - 1 or is_cut(samples, step.last, spacing))
+    and every at in step.first + 1..step.last { not is_cut(samples, at, spacing) }
+}

@@ -1,0 +1,44 @@
+// Works out the grades of a trail from its samples.
+part grade_rules
+
+import ./profile { Sample }
+import ./units { Grade, Spacing }
+
+// A step or a stretch of a trail. `first` and `last` are the indexes of the samples at its ends.
+pub data Span { first: Size, last: Size, grade: Grade, is_filled: Bool }
+
+fn span(samples: [Sample], first: Size, last: Size) -> Span {
+  require first < last < samples.size
+  require samples[first].station.distance < samples[last].station.distance
+  claim result.first == first and result.last == last and is_measured(result, samples)
+
+  rise = samples[last].ground.height - samples[first].ground.height
+  run = samples[last].station.distance - samples[first].station.distance
+  grade = rise.mul_div(1000, run, :half_up) else panic("a height is within 1,000 km of zero")
+  is_filled = samples[first..=last].any(sample => sample.ground.is_filled)
+  Span { first, last, grade, is_filled }
+}
+
+// A multiple that's less than half a spacing from the end is passed over, so that the short step
+// after it joins the one before.
+fn ends_step(distance: Int, length: Int, spacing: Spacing) -> Bool {
+  distance == length or (distance % spacing == 0 and length - distance >= spacing.ceil_div(2))
+}
+
+pub fn steps(samples: [Sample], spacing: Spacing) -> List<Span> {
+  require samples.size >= 1
+  claim every step in result { is_measured(step, samples) }
+  claim are_joined(result) and end_of(result) == samples.size - 1
+  claim every step in result { is_one_step(step, samples, spacing) }
+
+  length = samples[samples.size - 1].station.distance
+  var steps = List<Span>(), first: Size = 0
+  for last in 1..samples.size {
+    if ends_step(samples[last].station.distance, length, spacing) {
+      steps.push(span(samples, first, last))
+      first = last
+    }
+  }
+
+  steps
+}

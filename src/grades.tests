@@ -1,0 +1,55 @@
+import ./grid { Ground, Height }
+import ./route { Station }
+import ./units { Point }
+
+// Takes each sample's distance and height. Those at the distances in `filled` are filled.
+fn samples_at(rows: [(Int, Height)], filled: [Int] = []) -> List<Sample> {
+  rows.map(((distance, height)) => Sample {
+    station: Station { distance, point: Point { x: 0, y: 0 }, waypoint: none },
+    ground: Ground { height, is_filled: filled.has(distance) },
+  })
+}
+
+fn outline(spans: [Span]) -> List<(Int, Int, Grade)> {
+  spans.map(span => (Int(span.first), Int(span.last), span.grade))
+}
+
+fn grade_of(rise: Height, run: Int) -> Grade { span(samples_at([(0, 0), (run, rise)]), 0, 1).grade }
+
+test "a grade is rounded with halves away from zero" {
+  sign = each(1, -1)
+  expect grade_of(sign * 1004, 10_000) == sign * 100
+  expect grade_of(sign * 1005, 10_000) == sign * 101
+  expect grade_of(sign * 4, 10_000) == 0
+}
+
+test "the sharpest and the longest steps have grades" {
+  expect steps(samples_at([(0, 1_000_000_000), (1, -1_000_000_000)]), 1)[0].grade
+    == -2_000_000_000_000
+  expect grade_of(1_000_000_000, Int.max_value()) == 0
+}
+
+test "a waypoint between multiples doesn't cut a step" {
+  samples = samples_at([(0, 0), (10, 2), (11, 50), (20, 1)])
+  expect outline(steps(samples, 10)) == [(0, 1, 200), (1, 3, -100)]
+}
+
+test "a last step joins the one before only if it's shorter than half the spacing" {
+  expect outline(steps(samples_at([(0, 0), (10, 1), (14, 7)]), 10)) == [(0, 2, 500)]
+  expect outline(steps(samples_at([(0, 0), (10, 1), (15, 2)]), 10)) == [(0, 1, 100), (1, 2, 200)]
+  expect steps(samples_at([(0, 0), (11, 0), (16, 0)]), 11).size == 1
+  expect steps(samples_at([(0, 0), (11, 0), (17, 0)]), 11).size == 2
+}
+
+test "a short trail is one step, and one of no length has none" {
+  expect outline(steps(samples_at([(0, 0), (4, 1)]), each(10, Int.max_value()))) == [(0, 1, 250)]
+  expect steps(samples_at([(0, 0)]), 10).is_empty()
+}
+
+test "a step is filled if either end is, or a sample between them" {
+  rows: List<(Int, Height)> = [(0, 0), (10, 0), (15, 0), (20, 0), (30, 0)]
+  expect steps(samples_at(rows, filled: [10]), 10).map(step => step.is_filled)
+    == [true, true, false]
+  expect steps(samples_at(rows, filled: [15]), 10).map(step => step.is_filled)
+    == [false, true, false]
+}
