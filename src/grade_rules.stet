@@ -1,5 +1,5 @@
-// Says what a trail's steps and grades should be. None of this runs, and none of it calls the code
-// that it judges.
+// Says what a trail's steps and stretches should be. None of this runs, and none of it calls the
+// code that it judges.
 part of grades
 
 // Says that the grade is 1000 * rise / run to the nearest whole number, with halves away from zero.
@@ -38,4 +38,32 @@ spec fn is_cut(samples: [Sample], at: Int, spacing: Spacing) -> Bool {
 pub spec fn is_one_step(step: Span, samples: [Sample], spacing: Spacing) -> Bool {
   (step.last == samples.size - 1 or is_cut(samples, step.last, spacing))
     and every at in step.first + 1..step.last { not is_cut(samples, at, spacing) }
+}
+
+spec fn covers(stretch: Span, step: Span) -> Bool {
+  stretch.first <= step.first and step.last <= stretch.last
+}
+
+spec fn is_steep(step: Span, limit: Limit) -> Bool { step.grade > limit or step.grade < -limit }
+
+spec fn are_steep_the_same_way(a: Span, b: Span, limit: Limit) -> Bool {
+  (a.grade > limit and b.grade > limit) or (a.grade < -limit and b.grade < -limit)
+}
+
+// Says that the stretches are in order, and are made of whole steps. Every steep step is in exactly
+// one, and no other step is in any. Neighbors share one exactly if they're steep the same way.
+pub spec fn are_stretches(stretches: [Span], steps: [Span], limit: Limit) -> Bool {
+  (every at in 1..stretches.size { stretches[at - 1].last <= stretches[at].first })
+    and (every stretch in stretches, step in steps {
+      covers(stretch, step) or step.last <= stretch.first or stretch.last <= step.first
+    })
+    and (every step in steps {
+      stretches.count(stretch => covers(stretch, step)) == if is_steep(step, limit) { 1 } else { 0 }
+    })
+    and every stretch in stretches, at in 1..steps.size {
+      if covers(stretch, steps[at - 1]) or covers(stretch, steps[at]) {
+        (covers(stretch, steps[at - 1]) and covers(stretch, steps[at]))
+          == are_steep_the_same_way(steps[at - 1], steps[at], limit)
+      }
+    }
 }

@@ -1,8 +1,8 @@
-// Works out the grades of a trail from its samples.
+// Works out the grades and steep stretches of a trail from its samples.
 part grade_rules
 
 import ./profile { Sample }
-import ./units { Grade, Spacing }
+import ./units { Grade, Limit, Spacing }
 
 // A step or a stretch of a trail. `first` and `last` are the indexes of the samples at its ends.
 pub data Span { first: Size, last: Size, grade: Grade, is_filled: Bool }
@@ -41,4 +41,27 @@ pub fn steps(samples: [Sample], spacing: Spacing) -> List<Span> {
   }
 
   steps
+}
+
+type Slope = steep_up | gentle | steep_down
+
+fn slope_of(step: Span, limit: Limit) -> Slope {
+  if step.grade > limit { :steep_up } else if step.grade < -limit { :steep_down } else { :gentle }
+}
+
+// Returns each whole run of steep steps that all climb or all descend.
+pub fn stretches(steps: [Span], samples: [Sample], limit: Limit) -> List<Span> {
+  proved require are_joined(steps) and every step in steps { is_measured(step, samples) }
+  claim every stretch in result { is_measured(stretch, samples) }
+  claim are_stretches(result, steps, limit)
+
+  var stretches = List<Span>(), first: Size = 0
+  for at, step in steps {
+    slope = slope_of(step, limit)
+    if steps.get(at + 1) is some(next) and slope_of(next, limit) == slope { continue }
+    if slope is not :gentle { stretches.push(span(samples, first, step.last)) }
+    first = step.last
+  }
+
+  stretches
 }

@@ -53,3 +53,41 @@ test "a step is filled if either end is, or a sample between them" {
   expect steps(samples_at(rows, filled: [15]), 10).map(step => step.is_filled)
     == [false, true, false]
 }
+
+// The samples are a metre apart, so each millimetre of rise is a tenth of a percent.
+fn stretches_over(heights: [Height], limit: Limit, filled: [Int] = []) -> List<Span> {
+  samples = samples_at(List.filled_by(heights.size, at => (1000 * at, heights[at])), filled)
+  stretches(steps(samples, 1000), samples, limit)
+}
+
+test "a step at the limit isn't steep" {
+  expect stretches_over([0, 100, 0], limit: 100).is_empty()
+  expect outline(stretches_over([0, 100, 0], limit: 99)) == [(0, 1, 100), (1, 2, -100)]
+}
+
+test "a stretch ends at a gentle step or a turn, and its grade is from end to end" {
+  expect outline(stretches_over([0, 200, 350, 450, 600, 400, 100], limit: 100))
+    == [(0, 2, 175), (3, 4, 150), (4, 6, -250)]
+}
+
+test "level ground isn't steep, even with a limit of nothing" {
+  expect outline(stretches_over([5, 5, 6, 6], limit: 0)) == [(1, 2, 1)]
+}
+
+test "a stretch is filled only if one of its own samples is" {
+  at = each(0..6)
+  [stretch] = stretches_over([0, 0, 50, 100, 150, 150], 10, [1000 * at]) else panic("one stretch")
+  expect stretch.is_filled == (1 <= at <= 4)
+}
+
+type Rise = Int where -3 <= it <= 3
+type Low = Int where 0 <= it <= 3
+
+test "every steep step is in exactly one stretch, and no other is" (rises: List<Rise>, limit: Low) {
+  heights = List<Height>.filled_by(rises.size + 1, at => rises[..at].sum(rise => Int(rise)))
+  found = stretches_over(heights, limit)
+  for at, rise in rises {
+    expected = if rise.abs() > limit { 1 } else { 0 }
+    expect found.count(stretch => stretch.first <= at < stretch.last) == expected
+  }
+}

@@ -8,6 +8,7 @@ pub type Spacing = Int where it >= 1
 
 // A grade is a whole number of tenths of a percent, so it's compared as it's shown.
 pub type Grade = Int
+pub type Limit = Int where 0 <= it <= 10_000  // the steepest grade that a trail may have
 
 pub data Point { x: Coordinate, y: Coordinate }
 
