@@ -9,7 +9,7 @@ spec fn is_grade(grade: Int, rise: Int, run: Int) -> Bool {
 }
 
 // Says that the grade is from end to end, and that the span is filled if any of its samples is.
-pub spec fn is_measured(span: Span, samples: [Sample]) -> Bool {
+spec fn is_measured(span: Span, samples: [Sample]) -> Bool {
   if not (span.first < span.last < samples.size) { return false }
   rise = samples[span.last].ground.height - samples[span.first].ground.height
   run = samples[span.last].station.distance - samples[span.first].station.distance
@@ -17,11 +17,8 @@ pub spec fn is_measured(span: Span, samples: [Sample]) -> Bool {
     and span.is_filled == samples[span.first..=span.last].any(sample => sample.ground.is_filled)
 }
 
-// Returns the index of the sample that the steps reach.
-pub spec fn end_of(steps: [Span]) -> Int { steps.last()?.last else 0 }
-
 // Says that the first step begins at the first sample, and each other where the one before ends.
-pub spec fn are_joined(steps: [Span]) -> Bool {
+spec fn are_joined(steps: [Span]) -> Bool {
   every at, step in steps {
     step.first == if at == 0 { 0 } else { steps[at - 1].last }
   }
@@ -35,9 +32,16 @@ spec fn is_cut(samples: [Sample], at: Int, spacing: Spacing) -> Bool {
 }
 
 // Says that the step ends at the next cut, or at the trail's end if there's none.
-pub spec fn is_one_step(step: Span, samples: [Sample], spacing: Spacing) -> Bool {
+spec fn is_one_step(step: Span, samples: [Sample], spacing: Spacing) -> Bool {
   (step.last == samples.size - 1 or is_cut(samples, step.last, spacing))
     and every at in step.first + 1..step.last { not is_cut(samples, at, spacing) }
+}
+
+// Says that the steps run from the first sample to the last.
+spec fn are_steps(steps: [Span], samples: [Sample], spacing: Spacing) -> Bool {
+  are_joined(steps) and (steps.last()?.last else 0) == samples.size - 1 and every step in steps {
+    is_measured(step, samples) and is_one_step(step, samples, spacing)
+  }
 }
 
 spec fn covers(stretch: Span, step: Span) -> Bool {
@@ -52,7 +56,7 @@ spec fn are_steep_the_same_way(a: Span, b: Span, limit: Limit) -> Bool {
 
 // Says that the stretches are in order, and are made of whole steps. Every steep step is in exactly
 // one, and no other step is in any. Neighbors share one exactly if they're steep the same way.
-pub spec fn are_stretches(stretches: [Span], steps: [Span], limit: Limit) -> Bool {
+spec fn are_stretches(stretches: [Span], steps: [Span], limit: Limit) -> Bool {
   (every at in 1..stretches.size { stretches[at - 1].last <= stretches[at].first })
     and (every stretch in stretches, step in steps {
       covers(stretch, step) or step.last <= stretch.first or stretch.last <= step.first
@@ -66,4 +70,40 @@ pub spec fn are_stretches(stretches: [Span], steps: [Span], limit: Limit) -> Boo
           == are_steep_the_same_way(steps[at - 1], steps[at], limit)
       }
     }
+}
+
+spec fn is_first_lowest(chosen: Int, samples: [Sample]) -> Bool {
+  0 <= chosen < samples.size and every at, sample in samples {
+    height = samples[chosen].ground.height
+    if at < chosen { sample.ground.height > height } else { sample.ground.height >= height }
+  }
+}
+
+spec fn is_first_highest(chosen: Int, samples: [Sample]) -> Bool {
+  0 <= chosen < samples.size and every at, sample in samples {
+    height = samples[chosen].ground.height
+    if at < chosen { sample.ground.height < height } else { sample.ground.height <= height }
+  }
+}
+
+spec fn is_first_steepest(steepest: Span?, steps: [Span]) -> Bool {
+  chosen = steepest else return steps.is_empty()
+  steps.has(chosen) and every step in steps {
+    most = chosen.grade.abs()
+    if step.first < chosen.first { step.grade.abs() < most } else { step.grade.abs() <= most }
+  }
+}
+
+pub spec fn is_grading(
+  grading: Grading,
+  samples: [Sample],
+  spacing: Spacing,
+  limit: Limit,
+) -> Bool {
+  are_steps(grading.steps, samples, spacing)
+    and is_first_lowest(grading.lowest, samples)
+    and is_first_highest(grading.highest, samples)
+    and is_first_steepest(grading.steepest, grading.steps)
+    and are_stretches(grading.stretches, grading.steps, limit)
+    and every stretch in grading.stretches { is_measured(stretch, samples) }
 }

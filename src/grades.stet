@@ -7,6 +7,15 @@ import ./units { Grade, Limit, Spacing }
 // A step or a stretch of a trail. `first` and `last` are the indexes of the samples at its ends.
 pub data Span { first: Size, last: Size, grade: Grade, is_filled: Bool }
 
+// All that a trail's answer adds to its profile. `lowest` and `highest` are indexes of samples.
+pub data Grading {
+  steps: List<Span>,
+  lowest: Size,
+  highest: Size,
+  steepest: Span?,
+  stretches: List<Span>,
+}
+
 fn span(samples: [Sample], first: Size, last: Size) -> Span {
   require first < last < samples.size
   require samples[first].station.distance < samples[last].station.distance
@@ -25,11 +34,9 @@ fn ends_step(distance: Int, length: Int, spacing: Spacing) -> Bool {
   distance == length or (distance % spacing == 0 and length - distance >= spacing.ceil_div(2))
 }
 
-pub fn steps(samples: [Sample], spacing: Spacing) -> List<Span> {
+fn steps(samples: [Sample], spacing: Spacing) -> List<Span> {
   require samples.size >= 1
-  claim every step in result { is_measured(step, samples) }
-  claim are_joined(result) and end_of(result) == samples.size - 1
-  claim every step in result { is_one_step(step, samples, spacing) }
+  claim are_steps(result, samples, spacing)
 
   length = samples[samples.size - 1].station.distance
   var steps = List<Span>(), first: Size = 0
@@ -50,7 +57,7 @@ fn slope_of(step: Span, limit: Limit) -> Slope {
 }
 
 // Returns each whole run of steep steps that all climb or all descend.
-pub fn stretches(steps: [Span], samples: [Sample], limit: Limit) -> List<Span> {
+fn stretches(steps: [Span], samples: [Sample], limit: Limit) -> List<Span> {
   proved require are_joined(steps) and every step in steps { is_measured(step, samples) }
   claim every stretch in result { is_measured(stretch, samples) }
   claim are_stretches(result, steps, limit)
@@ -64,4 +71,18 @@ pub fn stretches(steps: [Span], samples: [Sample], limit: Limit) -> List<Span> {
   }
 
   stretches
+}
+
+pub fn Grading.new(samples: [Sample], spacing: Spacing, limit: Limit) -> Grading {
+  require samples.size >= 1
+  claim is_grading(result, samples, spacing, limit)
+
+  all_steps = steps(samples, spacing)
+  Grading {
+    lowest: samples.find_min_by(sample => sample.ground.height) else panic("there's a sample"),
+    highest: samples.find_max_by(sample => sample.ground.height) else panic("there's a sample"),
+    steepest: all_steps.max_by(step => step.grade.abs()),
+    stretches: stretches(all_steps, samples, limit),
+    steps: all_steps,
+  }
 }

@@ -91,3 +91,19 @@ test "every steep step is in exactly one stretch, and no other is" (rises: List<
     expect found.count(stretch => stretch.first <= at < stretch.last) == expected
   }
 }
+
+test "ties for lowest, highest and steepest go to the first" {
+  grading = Grading(samples_at([(0, 5), (10, 8), (20, 2), (30, 8), (40, 2)]), 10, 10_000)
+  expect grading.lowest == 2 and grading.highest == 1
+  expect grading.steepest == Span { first: 1, last: 2, grade: -600, is_filled: false }
+}
+
+test "the steepest step is chosen by its rounded grade" {
+  grading = Grading(samples_at([(0, 0), (10_000, 996), (20_000, 2000)]), 10_000, 0)
+  expect grading.steepest?.first == 0
+}
+
+test "a trail of no length has no steepest step" {
+  expect Grading(samples_at([(0, 7)]), 10, 0)
+    == Grading { steps: [], lowest: 0, highest: 0, steepest: none, stretches: [] }
+}
