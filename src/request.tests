@@ -22,3 +22,48 @@ test "a coordinate is a number on the map" {
 test "a spacing is positive, and is never rounded" {
   expect parse("0 0 1 1 {each("0", "-1", "0.0005", "0.3333", "wide")}") fails :bad_spacing
 }
+
+test "a trail is read in millimetres, and its limit in tenths of a percent" {
+  waypoints = [Point { x: 0, y: 1000 }, Point { x: -2500, y: 3001 }, Point { x: 400_000, y: 5000 }]
+  expect parse(" trail\t0.25 12.5 0 1  -2.5 3.00061 4e2 5")
+    == Request { route: Route(waypoints), spacing: 250, limit: 125 }
+}
+
+test "any trail reads back" (
+  start: Point,
+  end: Point,
+  more: List<Point>,
+  spacing: Spacing,
+  limit: Limit,
+) {
+  waypoints = [start] + more + [end]
+  points = waypoints.map(point => "{units.metres(point.x)} {units.metres(point.y)}")
+  expect parse("trail {units.metres(spacing)} {Percent.units(limit)} {points.join(" ")}")
+    == Request { route: Route(waypoints), spacing, limit }
+}
+
+test "a trail has two or more whole waypoints, whatever else is wrong" {
+  numbers = each("", "1", "1 1", "1 1 0 0", "1 1 0 0 5", "x x x x x x x", "0 -1 0 0 1 1 2 2 3")
+  expect parse("trail {numbers}") fails :wrong_trail_shape
+}
+
+test "a trail's leftmost bad number is named" {
+  expect parse("trail 0.0005 -1 x 0 10 0") fails :bad_spacing
+  expect parse("trail 10 -1 x 0 10 0") fails :bad_limit
+  expect parse(
+    "trail 10 10 {each("x 0 1 0 2 0", "0 0 1 1e300 2 0", "0 0 1 0 2 nan")}"
+  ) fails :bad_coordinate
+}
+
+test "a limit is from 0 to 1000, and is never rounded" {
+  expect parse(
+    "trail 1 {each("-0.1", "1000.1", "8.25", "10%", "nan", "1e99")} 0 0 1 1"
+  ) fails :bad_limit
+  (word, limit) = each(("0", 0), ("1000", 10_000), ("8.50", 85), ("1e1", 100))
+  expect parse("trail 1 {word} 0 0 1 1").limit == limit
+}
+
+test "only the word trail begins a trail" {
+  expect parse("{each("Trail", "trails", "0 trail")} 1 1 0 0 1 1") fails :wrong_shape
+  expect parse("Trail 0 1 1 1") fails :bad_coordinate
+}

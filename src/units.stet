@@ -17,6 +17,9 @@ pub type Metres = Decimal(3)
 
 pub fn metres(millimetres: Int) -> Metres { Metres.units(millimetres) }
 
+// The form in which people read and write a grade.
+pub type Percent = Decimal(1)
+
 // Rounds to the nearest millimetre. Returns none if the number isn't finite, or is too large.
 pub fn to_millimetres(length: F64) -> Int? { Metres.from_float(length, :half_even)?.units }
 
