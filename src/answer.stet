@@ -1,9 +1,16 @@
 // Writes the answer to a request, as a table or as one line of JSON.
+part trail_answer
+
+import format { Flat }
 import json { Json }
+import ./grades { Grading, Span }
 import ./profile { Profile, Sample }
-import ./units { Metres, metres }
+import ./units { Metres, Percent, metres }
 
 pub type Format = table | json
+
+// Only a trail has a grading.
+pub data Findings { profile: Profile, grading: Grading? }
 
 data Row { distance: Metres, x: Metres, y: Metres, height: Metres, filled: Bool }
 data Report is Json { samples: List<Row>, climb: Metres, descent: Metres }
@@ -41,21 +48,28 @@ fn report_of(profile: Profile) -> Report {
 
 fn columns(cells: [Text]) -> Text { cells.map(cell => " {cell}".pad_start(13)).join("") }
 
-fn Report.table(self) -> Text {
-  var text = "{columns(["distance", "x", "y", "height"])}\n"
-  for row in @samples {
-    text.add(columns(["{row.distance}", "{row.x}", "{row.y}", "{row.height}"]))
-    text.add(if row.filled { " filled\n" } else { "\n" })
-  }
+fn headings() -> Text { columns(["distance", "x", "y", "height"]) }
 
-  text + "climb {@climb} descent {@descent}\n"
+fn Row.cells(self) -> Text { columns(["{@distance}", "{@x}", "{@y}", "{@height}"]) }
+
+fn mark(filled: Bool) -> Str {
+  if filled { " filled" } else { "" }
 }
 
-pub fn profile_text(profile: Profile, format: Format) -> Text {
-  report = report_of(profile)
-  match format {
-    :table => report.table()
-    :json => json.encode(report) + "\n"
+fn totals(climb: Metres, descent: Metres) -> Text { "climb {climb} descent {descent}\n" }
+
+fn Report.table(self) -> Text {
+  var text = "{headings()}\n"
+  for row in @samples { text.add("{row.cells()}{mark(row.filled)}\n") }
+  text + totals(@climb, @descent)
+}
+
+pub fn findings_text(findings: Findings, format: Format) -> Text {
+  match (findings.grading, format) {
+    (none, :table) => report_of(findings.profile).table()
+    (none, :json) => json.encode(report_of(findings.profile)) + "\n"
+    (some(grading), :table) => trail_report_of(findings.profile, grading).table()
+    (some(grading), :json) => json.encode(trail_report_of(findings.profile, grading)) + "\n"
   }
 }
 

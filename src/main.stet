@@ -5,10 +5,11 @@ import cli
 import grants
 import io
 import system
-import ./answer { Format }
-import ./profile { Profile }
+import ./answer { Findings, Format }
+import ./grades { Grading, is_grading }
+import ./profile
 import ./region { Region, matches_module }
-import ./request
+import ./request { Request }
 import ./tiles
 import ./units { metres }
 
@@ -17,7 +18,10 @@ const no_region_exit_code = 2
 const stream_exit_code = 3
 
 // Cuts terrain profiles across the .asc tiles in FOLDER. Reads one request from each line of
-// standard input, in metres: X1 Y1 X2 Y2 SPACING
+// standard input, in metres, for a line or for a trail of two or more waypoints:
+//   X1 Y1 X2 Y2 SPACING
+//   trail SPACING LIMIT X1 Y1 X2 Y2 ...
+// LIMIT is the steepest grade that you accept, in percent.
 data Options {
   folder: cli.File,
   json: Bool,  // answer each request with one line of JSON
@@ -27,17 +31,33 @@ Options is cli.Cli { folder as "FOLDER" }
 
 type Refusal { reason: Text }
 
-fn cut_profile(line: [u8], region: Region) -> Profile {
-  // These, and the closure's claim, tie what `cut` promises to this request and to the module.
+fn find(line: [u8], region: Region) -> Findings {
+  // These, and the closure's claim, tie what `cut` and `Grading` promise to this request and to the
+  // module.
   claim before profile.cut(asked, grid, _) { request.parse(line) == asked and grid == region.grid }
-  claim if succeeds { profile.cut returned result }
+  claim if succeeds { profile.cut returned result.profile }
+  claim if succeeds { is_graded_as_asked(result, request.parse(line)) }
   claim if fails { request.parse failed _ or profile.cut failed _ }
 
-  profile.cut(request.parse(line), region.grid, cells => {
+  asked = request.parse(line)
+  cut = profile.cut(asked, region.grid, cells => {
     claim if succeeds { matches_module(result, cells) }
 
     region.look_up(cells)
-  }) catch e {
+  })
+
+  grading = asked.limit.map(limit => Grading(cut.samples, asked.spacing, limit))
+  Findings { profile: cut, grading }
+}
+
+spec fn is_graded_as_asked(findings: Findings, asked: Request) -> Bool {
+  limit = asked.limit else return findings.grading is none
+  findings.grading is some(grading)
+    and is_grading(grading, findings.profile.samples, asked.spacing, limit)
+}
+
+fn find_or_refuse(line: [u8], region: Region) -> Findings {
+  find(line, region) catch e {
     reason = match e {
       tiles.Unavailable(problem) => problem.reason
       request.BadRequest(mistake) => "{mistake.message}"
@@ -56,7 +76,7 @@ fn serve(region: Region, format: Format) -> Bool {
   var accepted_all = true
   io.each_stdin_line(line => {
     if line.trim().is_empty() { return }
-    text = answer.profile_text(cut_profile(line, region), format) catch refusal {
+    text = answer.findings_text(find_or_refuse(line, region), format) catch refusal {
       accepted_all = false
       answer.refusal_text(refusal.reason, format)
     }

@@ -75,5 +75,303 @@ test "a folder with no tiles is refused" with scenarios {
 test "--help says what a request is" with scenarios {
   with_tool(() => {
     expect run_command("--help").stdout.contains("X1 Y1 X2 Y2 SPACING")
+    expect run_command("--help").stdout.contains("trail SPACING LIMIT X1 Y1 X2 Y2 ...")
   })
+}
+
+fn check_answers(arguments: Str, input: Str, expected: Str, exit_code: u8 = 0) {
+  with_tool(() => {
+    result = run_command(arguments, input: input)
+    expect result.stdout == "{expected}\n"
+    expect result.exit_code == exit_code
+  })
+}
+
+test "a trail has grades, waypoints and steep stretches" with scenarios {
+  input = """
+    trail 10 10 0 0 15 0 15 20 40 20
+    """
+  expected = """
+         distance            x            y       height        grade
+            0.000        0.000        0.000      100.000            - waypoint 1
+           10.000       10.000        0.000      102.000         20.0
+           15.000       15.000        0.000      103.000            - waypoint 2
+           20.000       15.000        5.000      103.500         15.0
+           30.000       15.000       15.000      104.500         10.0
+           35.000       15.000       20.000      105.000            - waypoint 3
+           40.000       20.000       20.000      106.000         15.0
+           50.000       30.000       20.000      104.000        -20.0
+           60.000       40.000       20.000      101.000        -30.0 waypoint 4
+    lowest 100.000 at 0.000
+    highest 106.000 at 40.000
+    steepest -30.0 from 50.000 to 60.000
+    steep 17.5 from 0.000 to 20.000
+    steep 15.0 from 30.000 to 40.000
+    steep -25.0 from 40.000 to 60.000
+    climb 6.000 descent 5.000
+    """
+  check_answers("testdata/ridge", input, expected)
+}
+
+test "a short last step joins the one before" with scenarios {
+  input = """
+    trail 10 10 0 0 24.999 0
+    trail 10 10 0 0 25 0
+    trail 10 25 0 0 4 0
+    0 0 24.999 0 10
+    """
+  expected = """
+         distance            x            y       height        grade
+            0.000        0.000        0.000      100.000            - waypoint 1
+           10.000       10.000        0.000      102.000         20.0
+           20.000       20.000        0.000      104.000            -
+           24.999       24.999        0.000      103.000          6.7 waypoint 2
+    lowest 100.000 at 0.000
+    highest 104.000 at 20.000
+    steepest 20.0 from 0.000 to 10.000
+    steep 20.0 from 0.000 to 10.000
+    climb 4.000 descent 1.000
+         distance            x            y       height        grade
+            0.000        0.000        0.000      100.000            - waypoint 1
+           10.000       10.000        0.000      102.000         20.0
+           20.000       20.000        0.000      104.000         20.0
+           25.000       25.000        0.000      103.000        -20.0 waypoint 2
+    lowest 100.000 at 0.000
+    highest 104.000 at 20.000
+    steepest 20.0 from 0.000 to 10.000
+    steep 20.0 from 0.000 to 20.000
+    steep -20.0 from 20.000 to 25.000
+    climb 4.000 descent 1.000
+         distance            x            y       height        grade
+            0.000        0.000        0.000      100.000            - waypoint 1
+            4.000        4.000        0.000      100.800         20.0 waypoint 2
+    lowest 100.000 at 0.000
+    highest 100.800 at 4.000
+    steepest 20.0 from 0.000 to 4.000
+    climb 0.800 descent 0.000
+         distance            x            y       height
+            0.000        0.000        0.000      100.000
+           10.000       10.000        0.000      102.000
+           20.000       20.000        0.000      104.000
+           24.999       24.999        0.000      103.000
+    climb 4.000 descent 1.000
+    """
+  check_answers("testdata/ridge", input, expected)
+}
+
+test "repeated waypoints share a sample" with scenarios {
+  input = """
+    trail 10 15 0 0 0 0 20 0 20 0 20 0 0 0
+    trail 10 0 5 5 5 5 5 5
+    """
+  expected = """
+         distance            x            y       height        grade
+            0.000        0.000        0.000      100.000            - waypoint 1
+           10.000       10.000        0.000      102.000         20.0
+           20.000       20.000        0.000      104.000         20.0 waypoint 3
+           30.000       10.000        0.000      102.000        -20.0
+           40.000        0.000        0.000      100.000        -20.0 waypoint 6
+    lowest 100.000 at 0.000
+    highest 104.000 at 20.000
+    steepest 20.0 from 0.000 to 10.000
+    steep 20.0 from 0.000 to 20.000
+    steep -20.0 from 20.000 to 40.000
+    climb 4.000 descent 4.000
+         distance            x            y       height        grade
+            0.000        5.000        5.000      101.500            - waypoint 1
+    lowest 101.500 at 0.000
+    highest 101.500 at 0.000
+    climb 0.000 descent 0.000
+    """
+  check_answers("testdata/ridge", input, expected)
+}
+
+test "the spacing runs on along slanting legs" with scenarios {
+  input = """
+    trail 7.5 12.5 0 0 10 10 30 15 27 19
+    """
+  expected = """
+         distance            x            y       height        grade
+            0.000        0.000        0.000      100.000            - waypoint 1
+            7.500        5.303        5.303      101.591         21.2
+           14.142       10.000       10.000      103.000            - waypoint 2
+           15.000       10.832       10.208      103.187         21.3
+           22.500       18.108       12.027      104.824         21.8
+           30.000       25.384       13.846      104.308         -6.9
+           34.758       30.000       15.000      103.500            - waypoint 3
+           37.500       28.355       17.194      104.048            -
+           39.758       27.000       19.000      104.500          2.0 waypoint 4
+    lowest 100.000 at 0.000
+    highest 104.824 at 22.500
+    steepest 21.8 from 15.000 to 22.500
+    steep 21.4 from 0.000 to 22.500
+    climb 5.824 descent 1.324
+    """
+  check_answers("testdata/ridge", input, expected)
+}
+
+test "grades are rounded, and compared as rounded" with scenarios {
+  input = """
+    trail 10 10 0 0 70 0
+    trail 10 0 70 0 0 0
+    """
+  expected = """
+         distance            x            y       height        grade
+            0.000        0.000        0.000      100.000            - waypoint 1
+           10.000       10.000        0.000      101.004         10.0
+           20.000       20.000        0.000      102.009         10.1
+           30.000       30.000        0.000      103.509         15.0
+           40.000       40.000        0.000      102.504        -10.1
+           50.000       50.000        0.000      102.500          0.0
+           60.000       60.000        0.000      101.496        -10.0
+           70.000       70.000        0.000       99.992        -15.0 waypoint 2
+    lowest 99.992 at 70.000
+    highest 103.509 at 30.000
+    steepest 15.0 from 20.000 to 30.000
+    steep 12.5 from 10.000 to 30.000
+    steep -10.1 from 30.000 to 40.000
+    steep -15.0 from 60.000 to 70.000
+    climb 3.509 descent 3.517
+         distance            x            y       height        grade
+            0.000       70.000        0.000       99.992            - waypoint 1
+           10.000       60.000        0.000      101.496         15.0
+           20.000       50.000        0.000      102.500         10.0
+           30.000       40.000        0.000      102.504          0.0
+           40.000       30.000        0.000      103.509         10.1
+           50.000       20.000        0.000      102.009        -15.0
+           60.000       10.000        0.000      101.004        -10.1
+           70.000        0.000        0.000      100.000        -10.0 waypoint 2
+    lowest 99.992 at 0.000
+    highest 103.509 at 40.000
+    steepest 15.0 from 0.000 to 10.000
+    steep 12.5 from 0.000 to 20.000
+    steep 10.1 from 30.000 to 40.000
+    steep -11.7 from 40.000 to 70.000
+    climb 3.517 descent 3.509
+    """
+  check_answers("testdata/ramps", input, expected)
+}
+
+test "a trail's lines say where to check on foot" with scenarios {
+  input = """
+    trail 20 10 0 10 40 10
+    trail 40 5 0 0 20 10 40 0
+    trail 10 10 0 10 40 10
+    """
+  expected = """
+         distance            x            y       height        grade
+            0.000        0.000       10.000      104.000            - waypoint 1
+           20.000       20.000       10.000      100.000        -20.0 filled
+           40.000       40.000       10.000       97.000        -15.0 waypoint 2
+    lowest 97.000 at 40.000
+    highest 104.000 at 0.000
+    steepest -20.0 from 0.000 to 20.000 filled
+    steep -17.5 from 0.000 to 40.000 filled
+    climb 0.000 descent 7.000
+         distance            x            y       height        grade
+            0.000        0.000        0.000      104.000            - waypoint 1
+           22.361       20.000       10.000      100.000            - filled waypoint 2
+           40.000       35.777        2.112       98.267            -
+           44.722       40.000        0.000       97.000        -15.7 waypoint 3
+    lowest 97.000 at 44.722
+    highest 104.000 at 0.000
+    steepest -15.7 from 0.000 to 44.722 filled
+    steep -15.7 from 0.000 to 44.722 filled
+    climb 0.000 descent 7.000
+         distance            x            y       height        grade
+            0.000        0.000       10.000      104.000            - waypoint 1
+           10.000       10.000       10.000      100.000        -40.0
+           20.000       20.000       10.000      100.000          0.0 filled
+           30.000       30.000       10.000      100.000          0.0
+           40.000       40.000       10.000       97.000        -30.0 waypoint 2
+    lowest 97.000 at 40.000
+    highest 104.000 at 0.000
+    steepest -40.0 from 0.000 to 10.000
+    steep -40.0 from 0.000 to 10.000
+    steep -30.0 from 30.000 to 40.000
+    climb 0.000 descent 7.000
+    """
+  check_answers("testdata/seam", input, expected)
+}
+
+test "a trail is refused for its first fault" with scenarios {
+  input = """
+    trail
+    trail 10 10 0 0
+    trail 0 10 0 0 10 0 20
+    trail 0.0005 -1 x 0 10 0
+    trail 10 -1 x 0 10 0
+    trail 10 8.25 0 0 10 0
+    trail 10 1000.1 0 0 10 0
+    trail 10 10 0 0 10 0 20 north
+    trail 0.002 10 0 0 0.001 0 1999.998 0
+    trail 100 10 0 0 46 0 40 0
+    0 0 10 0 20 0 10
+    trail 10 1000 0 0 10 0
+    """
+  expected = """
+    error: expected: trail SPACING LIMIT X1 Y1 X2 Y2 ...
+    error: expected: trail SPACING LIMIT X1 Y1 X2 Y2 ...
+    error: expected: trail SPACING LIMIT X1 Y1 X2 Y2 ...
+    error: the spacing must be a positive number with at most three decimals
+    error: the limit must be a number from 0 to 1000 with at most one decimal
+    error: the limit must be a number from 0 to 1000 with at most one decimal
+    error: the limit must be a number from 0 to 1000 with at most one decimal
+    error: a coordinate must be a number from -1000000000 to 1000000000
+    error: that would take 1000001 samples, and the most is 1000000
+    error: there's no elevation data at 46.000 0.000
+    error: expected five numbers: X1 Y1 X2 Y2 SPACING
+         distance            x            y       height        grade
+            0.000        0.000        0.000      100.000            - waypoint 1
+           10.000       10.000        0.000      102.000         20.0 waypoint 2
+    lowest 100.000 at 0.000
+    highest 102.000 at 10.000
+    steepest 20.0 from 0.000 to 10.000
+    climb 2.000 descent 0.000
+    """
+  check_answers("testdata/ridge", input, expected, exit_code: 1)
+}
+
+test "with --json, a trail has the same facts" with scenarios {
+  input = """
+    trail 10 10 0 10 15 10 15 20
+    trail 10 10 20 10 20 10
+    trail 10 10 0 0 0 40
+    0 0 10 0 10
+    """
+  expected = [
+    `{"samples":[`,
+    `{"distance":0.000,"x":0.000,"y":10.000,"height":104.000,"filled":false,`,
+    `"grade":null,"waypoint":1},`,
+    `{"distance":10.000,"x":10.000,"y":10.000,"height":100.000,"filled":false,`,
+    `"grade":-40.0,"waypoint":null},`,
+    `{"distance":15.000,"x":15.000,"y":10.000,"height":100.000,"filled":true,`,
+    `"grade":null,"waypoint":2},`,
+    `{"distance":20.000,"x":15.000,"y":15.000,"height":100.000,"filled":true,`,
+    `"grade":0.0,"waypoint":null},`,
+    `{"distance":25.000,"x":15.000,"y":20.000,"height":100.000,"filled":false,`,
+    `"grade":0.0,"waypoint":3}],`,
+    `"lowest":{"height":100.000,"at":10.000,"filled":false},`,
+    `"highest":{"height":104.000,"at":0.000,"filled":false},`,
+    `"steepest":{"grade":-40.0,"from":0.000,"to":10.000,"filled":false},`,
+    `"steep":[{"grade":-40.0,"from":0.000,"to":10.000,"filled":false}],`,
+    `"climb":0.000,"descent":4.000}`,
+    "\n",
+    `{"samples":[`,
+    `{"distance":0.000,"x":20.000,"y":10.000,"height":100.000,"filled":true,`,
+    `"grade":null,"waypoint":1}],`,
+    `"lowest":{"height":100.000,"at":0.000,"filled":true},`,
+    `"highest":{"height":100.000,"at":0.000,"filled":true},`,
+    `"steepest":null,`,
+    `"steep":[],`,
+    `"climb":0.000,"descent":0.000}`,
+    "\n",
+    `{"error":"there's no elevation data at 0.000 30.000"}`,
+    "\n",
+    `{"samples":[`,
+    `{"distance":0.000,"x":0.000,"y":0.000,"height":104.000,"filled":false},`,
+    `{"distance":10.000,"x":10.000,"y":0.000,"height":100.000,"filled":false}],`,
+    `"climb":0.000,"descent":4.000}`,
+  ].join("")
+  check_answers("--json testdata/seam", input, expected, exit_code: 1)
 }
