@@ -54,22 +54,33 @@ spec fn are_steep_the_same_way(a: Span, b: Span, limit: Limit) -> Bool {
   (a.grade > limit and b.grade > limit) or (a.grade < -limit and b.grade < -limit)
 }
 
-// Says that the stretches are in order, and are made of whole steps. Every steep step is in exactly
-// one, and no other step is in any. Neighbors share one exactly if they're steep the same way.
-spec fn are_stretches(stretches: [Span], steps: [Span], limit: Limit) -> Bool {
-  (every at in 1..stretches.size { stretches[at - 1].last <= stretches[at].first })
-    and (every stretch in stretches, step in steps {
-      covers(stretch, step) or step.last <= stretch.first or stretch.last <= step.first
-    })
-    and (every step in steps {
-      stretches.count(stretch => covers(stretch, step)) == if is_steep(step, limit) { 1 } else { 0 }
-    })
-    and every stretch in stretches, at in 1..steps.size {
+spec fn are_in_order(spans: [Span]) -> Bool {
+  every later in 0..spans.size, earlier in 0..later { spans[earlier].last <= spans[later].first }
+}
+
+// Says that a steep step is in exactly one stretch, and any other is in none.
+spec fn is_reported_rightly(step: Span, stretches: [Span], limit: Limit) -> Bool {
+  stretches.count(stretch => covers(stretch, step)) == if is_steep(step, limit) { 1 } else { 0 }
+}
+
+// Says that the stretch is made of whole steps, and that it takes in the neighbor of one of them
+// exactly if the two are steep the same way.
+spec fn is_whole_run(stretch: Span, steps: [Span], limit: Limit) -> Bool {
+  (every step in steps {
+    covers(stretch, step) or step.last <= stretch.first or stretch.last <= step.first
+  })
+    and every at in 1..steps.size {
       if covers(stretch, steps[at - 1]) or covers(stretch, steps[at]) {
         (covers(stretch, steps[at - 1]) and covers(stretch, steps[at]))
           == are_steep_the_same_way(steps[at - 1], steps[at], limit)
       }
     }
+}
+
+spec fn are_stretches(stretches: [Span], steps: [Span], limit: Limit) -> Bool {
+  are_in_order(stretches)
+    and (every step in steps { is_reported_rightly(step, stretches, limit) })
+    and every stretch in stretches { is_whole_run(stretch, steps, limit) }
 }
 
 spec fn is_first_lowest(chosen: Int, samples: [Sample]) -> Bool {
@@ -106,4 +117,11 @@ pub spec fn is_grading(
     and is_first_steepest(grading.steepest, grading.steps)
     and are_stretches(grading.stretches, grading.steps, limit)
     and every stretch in grading.stretches { is_measured(stretch, samples) }
+}
+
+proof fn steps_are_in_order(steps: [Span], samples: [Sample]) {
+  require are_joined(steps) and every step in steps { is_measured(step, samples) }
+  claim are_in_order(steps)
+
+  if steps.size > 0 { steps_are_in_order(steps[..steps.size - 1], samples) }
 }

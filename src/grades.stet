@@ -30,8 +30,8 @@ fn span(samples: [Sample], first: Size, last: Size) -> Span {
 
 // A multiple that's less than half a spacing from the end is passed over, so that the short step
 // after it joins the one before.
-fn ends_step(distance: Int, length: Int, spacing: Spacing) -> Bool {
-  distance == length or (distance % spacing == 0 and length - distance >= spacing.ceil_div(2))
+fn cuts_trail(distance: Int, length: Int, spacing: Spacing) -> Bool {
+  distance % spacing == 0 and length - distance >= spacing.ceil_div(2)
 }
 
 fn steps(samples: [Sample], spacing: Spacing) -> List<Span> {
@@ -41,7 +41,15 @@ fn steps(samples: [Sample], spacing: Spacing) -> List<Span> {
   length = samples[samples.size - 1].station.distance
   var steps = List<Span>(), first: Size = 0
   for last in 1..samples.size {
-    if ends_step(samples[last].station.distance, length, spacing) {
+    invariant are_joined(steps) and (steps.last()?.last else 0) == first and first < last
+    invariant every step in steps {
+      is_measured(step, samples) and is_one_step(step, samples, spacing)
+    }
+
+    invariant every at in first + 1..last { not is_cut(samples, at, spacing) }
+    invariant last < samples.size or first == samples.size - 1
+
+    if last == samples.size - 1 or cuts_trail(samples[last].station.distance, length, spacing) {
       steps.push(span(samples, first, last))
       first = last
     }
@@ -62,12 +70,34 @@ fn stretches(steps: [Span], samples: [Sample], limit: Limit) -> List<Span> {
   claim every stretch in result { is_measured(stretch, samples) }
   claim are_stretches(result, steps, limit)
 
+  proof steps_are_in_order(steps, samples)
   var stretches = List<Span>(), first: Size = 0
+  spec var begun = 0  // the index of the step that began this run
   for at, step in steps {
+    invariant 0 <= begun <= at and (begun < steps.size or at == steps.size)
+    invariant if at == steps.size { begun == at } else { first == steps[begun].first }
+    invariant every other in begun..at {
+      slope_of(steps[other], limit) == slope_of(steps[at], limit)
+    }
+
+    invariant if 0 < begun < steps.size {
+      slope_of(steps[begun - 1], limit) != slope_of(steps[begun], limit)
+    }
+
+    invariant every stretch in stretches {
+      is_measured(stretch, samples)
+        and stretch.last <= first
+        and is_whole_run(stretch, steps, limit)
+    }
+
+    invariant are_in_order(stretches)
+    invariant every done in 0..begun { is_reported_rightly(steps[done], stretches, limit) }
+
     slope = slope_of(step, limit)
     if steps.get(at + 1) is some(next) and slope_of(next, limit) == slope { continue }
     if slope is not :gentle { stretches.push(span(samples, first, step.last)) }
     first = step.last
+    spec begun = at + 1
   }
 
   stretches
@@ -78,6 +108,7 @@ pub fn Grading.new(samples: [Sample], spacing: Spacing, limit: Limit) -> Grading
   claim is_grading(result, samples, spacing, limit)
 
   all_steps = steps(samples, spacing)
+  proof steps_are_in_order(all_steps, samples)
   Grading {
     lowest: samples.find_min_by(sample => sample.ground.height) else panic("there's a sample"),
     highest: samples.find_max_by(sample => sample.ground.height) else panic("there's a sample"),

@@ -9,6 +9,7 @@ pub type Distance = Int where 0 <= it <= max_length
 pub type Line { pub readonly start: Point, pub readonly end: Point, pub readonly length: Distance }
   // The length is right to the nearest millimetre.
   claim is_nearest_root(@length, squared_distance(@start, @end))
+  claim if @length == 0 { @start == @end }
 
 spec fn squared_distance(a: Point, b: Point) -> Int {
   (b.x - a.x) * (b.x - a.x) + (b.y - a.y) * (b.y - a.y)

@@ -49,10 +49,22 @@ pub fn Route.stations(self, spacing: Spacing) -> List<Station> {
   var stations: List<Station> = [Station { distance: 0, point: @waypoints[0], waypoint: 1 }]
   var from = 0
   for at, leg in @legs {
+    invariant from == @distance_to(at) and stations.size == @stations_needed(spacing, at)
+    invariant are_spaced(stations, spacing, from)
+    invariant every station in stations { @is_placed(station) and @is_numbered(station) }
+    invariant every passed in 0..=at { @is_visited(passed, stations) }
+
+    prove @distance_to(at + 1) == from + leg.length
     if leg.length == 0 { continue }
 
     to = from + leg.length
+    spec before = stations
     for multiple in from / spacing + 1..to.ceil_div(spacing) {
+      invariant stations.size == before.size + multiple - (from / spacing + 1)
+      invariant stations[..before.size] == before
+      invariant are_spaced(stations, spacing, max(from, (multiple - 1) * spacing))
+      invariant every station in stations { @is_placed(station) and @is_numbered(station) }
+
       distance = multiple * spacing
       stations.push(Station { distance, point: leg.point_at(distance - from), waypoint: none })
     }

@@ -16,8 +16,8 @@ spec fn Route.stations_needed(self, spacing: Spacing, leg_count: Int) -> Int {
     + if to > from { (to - 1) / spacing - from / spacing + 1 } else { 0 }
 }
 
-// Says that the stations run from one end to the other, with no distance twice. No gap passes over
-// a multiple of the spacing, and only a waypoint's station can be off one.
+// Says that the stations run from the start to this length, with no distance twice. No gap passes
+// over a multiple of the spacing, and only a waypoint's station can be off one.
 pub spec fn are_spaced(stations: [Station], spacing: Spacing, length: Int) -> Bool {
   stations.size >= 1
     and stations[0].distance == 0
@@ -31,11 +31,11 @@ pub spec fn are_spaced(stations: [Station], spacing: Spacing, length: Int) -> Bo
     }
 }
 
-// Says that the station is where a line of its own would put it, on whichever leg it's on.
+// Says that the station is where a line of its own would put it, on the leg that it's on.
 spec fn Route.is_placed(self, station: Station) -> Bool {
-  every at, leg in @legs {
+  any at, leg in @legs {
     along = station.distance - @distance_to(at)
-    if 0 <= along <= leg.length { leg.is_point_at(along, station.point) }
+    0 <= along <= leg.length and leg.is_point_at(along, station.point)
   }
 }
 
