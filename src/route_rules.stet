@@ -55,3 +55,45 @@ spec fn Route.is_visited(self, at: Int, stations: [Station]) -> Bool {
       and station.waypoint is not none
   }
 }
+
+// The spacing never restarts or drifts, since each of its multiples has a station.
+pub proof fn no_multiple_is_missed(
+  stations: [Station],
+  spacing: Spacing,
+  length: Int,
+  multiple: Int,
+) {
+  require are_spaced(stations, spacing, length) and 0 <= multiple * spacing <= length
+  claim any station in stations { station.distance == multiple * spacing }
+
+  last = stations.size - 1
+  if last > 0 and multiple * spacing <= stations[last - 1].distance {
+    no_multiple_is_missed(stations[..last], spacing, stations[last - 1].distance, multiple)
+  }
+}
+
+// With two waypoints, each station is exactly one spacing after the one before, except that the
+// last gap may be shorter.
+pub proof fn a_line_is_evenly_spaced(route: Route, spacing: Spacing) {
+  require route.legs.size == 1
+
+  spec stations = route.stations(spacing)
+  spec last = stations.size - 1
+  claim stations[0].point == route.legs[0].start and stations[last].point == route.legs[0].end
+  claim stations[last].distance == route.legs[0].length
+  claim every index in 0..last { stations[index].distance == index * spacing }
+  claim last == 0 or 0 < stations[last].distance - stations[last - 1].distance <= spacing
+
+  prove every index in 0..last { stations[index].distance == index * spacing } by {
+    is_on_its_multiple(route, stations, spacing, index)
+  }
+}
+
+proof fn is_on_its_multiple(route: Route, stations: [Station], spacing: Spacing, index: Int) {
+  require route.legs.size == 1 and are_spaced(stations, spacing, route.distance_to(1))
+  require every station in stations { route.is_numbered(station) }
+  require 0 <= index < stations.size - 1
+  claim stations[index].distance == index * spacing
+
+  if index > 0 { is_on_its_multiple(route, stations, spacing, index - 1) }
+}

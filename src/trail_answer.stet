@@ -18,12 +18,46 @@ data TrailReport {
 TrailRow is Json { writes_null = true }
 TrailReport is Json { writes_null = true }
 
+// Says that a row has the grade of a step that ends at its sample, or none if no step does.
+spec fn shows_grade(row: TrailRow, at: Int, steps: [Span]) -> Bool {
+  grade = row.grade else return every step in steps { step.last != at }
+  any step in steps { step.last == at and step.grade == grade.units }
+}
+
+spec fn shows_all(rows: [TrailRow], samples: [Sample], steps: [Span]) -> Bool {
+  rows.size == samples.size and every at, row in rows {
+    shows(row.sample.value, samples[at])
+      and row.waypoint == samples[at].station.waypoint
+      and shows_grade(row, at, steps)
+  }
+}
+
+spec fn shows_extreme(extreme: Extreme, sample: Sample) -> Bool {
+  extreme.height.units == sample.ground.height
+    and extreme.at.units == sample.station.distance
+    and extreme.filled == sample.ground.is_filled
+}
+
+spec fn shows_span(section: Section, span: Span, samples: [Sample]) -> Bool {
+  section.grade.units == span.grade
+    and section.from.units == samples.get(span.first)?.station.distance
+    and section.to.units == samples.get(span.last)?.station.distance
+    and section.filled == span.is_filled
+}
+
 fn trail_rows(samples: [Sample], steps: [Span]) -> List<TrailRow> {
+  claim shows_all(result, samples, steps)
+
   var rows = samples.map(sample => {
     TrailRow { sample: Flat(row_of(sample)), grade: none, waypoint: sample.station.waypoint }
   })
 
-  for step in steps { rows[step.last].grade = Percent.units(step.grade) }
+  for at, step in steps {
+    invariant shows_all(rows, samples, steps[..at])
+
+    rows[step.last].grade = Percent.units(step.grade)
+  }
+
   rows
 }
 
@@ -42,6 +76,20 @@ fn section_of(span: Span, samples: [Sample]) -> Section {
 }
 
 fn trail_report_of(profile: Profile, grading: Grading) -> TrailReport {
+  claim result.climb.units == profile.climb and result.descent.units == profile.descent
+  claim shows_all(result.samples, profile.samples, grading.steps)
+  claim shows_extreme(result.lowest, profile.samples[grading.lowest])
+  claim shows_extreme(result.highest, profile.samples[grading.highest])
+  claim match grading.steepest {
+    some(step) => result.steepest is some(section) and shows_span(section, step, profile.samples)
+    none => result.steepest is none
+  }
+
+  claim result.steep.size == grading.stretches.size
+  claim every at, section in result.steep {
+    shows_span(section, grading.stretches[at], profile.samples)
+  }
+
   TrailReport {
     samples: trail_rows(profile.samples, grading.steps),
     lowest: extreme_of(profile.samples[grading.lowest]),
