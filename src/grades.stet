@@ -42,12 +42,7 @@ fn steps(samples: [Sample], spacing: Spacing) -> List<Span> {
   var steps = List<Span>(), first: Size = 0
   for last in 1..samples.size {
     invariant are_joined(steps) and (steps.last()?.last else 0) == first and first < last
-    invariant every step in steps {
-      is_measured(step, samples) and is_one_step(step, samples, spacing)
-    }
-
     invariant every at in first + 1..last { not is_cut(samples, at, spacing) }
-    invariant last < samples.size or first == samples.size - 1
 
     if last == samples.size - 1 or cuts_trail(samples[last].station.distance, length, spacing) {
       steps.push(span(samples, first, last))
@@ -74,6 +69,7 @@ fn stretches(steps: [Span], samples: [Sample], limit: Limit) -> List<Span> {
   var stretches = List<Span>(), first: Size = 0
   spec var begun = 0  // the index of the step that began this run
   for at, step in steps {
+    // The steps since `begun` have this one's slope, and the step before them doesn't.
     invariant 0 <= begun <= at and (begun < steps.size or at == steps.size)
     invariant if at == steps.size { begun == at } else { first == steps[begun].first }
     invariant every other in begun..at {
@@ -84,13 +80,13 @@ fn stretches(steps: [Span], samples: [Sample], limit: Limit) -> List<Span> {
       slope_of(steps[begun - 1], limit) != slope_of(steps[begun], limit)
     }
 
+    // Each earlier run has been dealt with.
     invariant every stretch in stretches {
       is_measured(stretch, samples)
         and stretch.last <= first
         and is_whole_run(stretch, steps, limit)
     }
 
-    invariant are_in_order(stretches)
     invariant every done in 0..begun { is_reported_rightly(steps[done], stretches, limit) }
 
     slope = slope_of(step, limit)

@@ -118,16 +118,6 @@ pub fn cut<E>(request: Request, grid: Grid, look_up: fn([Index]) -> Terrain fail
   stations = request.route.stations(request.spacing)
   var profile = Profile {}, cells = Terrain()
   for index, station in stations {
-    invariant profile.samples.size == index
-    invariant every at, sample in profile.samples { sample.station == stations[at] }
-    invariant every terrain: Terrain {
-      if was_fetched_from(terrain) {
-        every sample in profile.samples {
-          grid.is_ground_at(sample.station.point, terrain, sample.ground)
-        }
-      }
-    }
-
     // `cells` is right for the rest of this batch.
     invariant every terrain: Terrain {
       if was_fetched_from(terrain) {

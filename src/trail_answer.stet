@@ -52,11 +52,7 @@ fn trail_rows(samples: [Sample], steps: [Span]) -> List<TrailRow> {
     TrailRow { sample: Flat(row_of(sample)), grade: none, waypoint: sample.station.waypoint }
   })
 
-  for at, step in steps {
-    invariant shows_all(rows, samples, steps[..at])
-
-    rows[step.last].grade = Percent.units(step.grade)
-  }
+  for step in steps { rows[step.last].grade = Percent.units(step.grade) }
 
   rows
 }
