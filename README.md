@@ -1,10 +1,10 @@
 # Elevation tile profile cutter
-Cuts ground profiles along lines across a folder of elevation tiles. An old Python module, legacy/demtiles.py, reads the tiles and fills their voids. This command keeps it loaded between requests, in a sandbox, and reloads it if it crashes. The module can read the tiles' folder, its own code and the system's programs and libraries, such as all of /usr. It can't read your other files, or change any.
+Cuts ground profiles along lines and trails across a folder of elevation tiles. An old Python module, legacy/demtiles.py, reads the tiles and fills their voids. This command keeps it loaded between requests, in a sandbox, and reloads it if it crashes. The module can read the tiles' folder, its own code and the system's programs and libraries, such as all of /usr. It can't read your other files, or change any.
 
 ## Running it
 Build it with `stet build`, which needs Python 3.11 or later and a C compiler. Keep tmp/main.foreign beside the program.
 
-Each line of standard input is a request, `X1 Y1 X2 Y2 SPACING`, in metres and in the tiles' coordinates. Each gets its answer at once, so you can type them or keep a pipe open.
+Each line of standard input is a request, `X1 Y1 X2 Y2 SPACING` or a [trail](#trails), in metres and in the tiles' coordinates. Each gets its answer at once, so you can type them or keep a pipe open.
 
     $ echo 0 20 80 20 15 | tmp/main testdata/valley
     profile: ready, with 2 of the folder's tiles
@@ -29,6 +29,34 @@ A request may have up to 1,000,000 samples, which take a second or two. A region
 
 The module has no time limit, so if it hangs, the command waits forever. Killing the module's process counts as a crash, and the call is tried again.
 
+## Trails
+`trail SPACING LIMIT X1 Y1 X2 Y2 …` follows two or more waypoints. LIMIT is the steepest grade that you accept, in percent, from 0 to 1000 with at most one decimal.
+
+    $ echo trail 20 25 0 20 30 20 30 40 60 40 | tmp/main testdata/valley 2> /dev/null
+         distance            x            y       height        grade
+            0.000        0.000       20.000      118.000            - waypoint 1
+           20.000       20.000       20.000      110.000        -40.0
+           30.000       30.000       20.000      106.553            - filled waypoint 2
+           40.000       30.000       30.000      107.000        -15.0
+           50.000       30.000       40.000      108.000            - waypoint 3
+           60.000       40.000       40.000      104.500        -12.5
+           80.000       60.000       40.000      110.000         27.5 waypoint 4
+    lowest 104.500 at 60.000
+    highest 118.000 at 0.000
+    steepest -40.0 from 0.000 to 20.000
+    steep -40.0 from 0.000 to 20.000
+    steep 27.5 from 60.000 to 80.000
+    climb 6.947 descent 14.947
+
+A sample falls at each multiple of the spacing from the trail's start, and at each waypoint. They all count toward the 1,000,000, and waypoints have no limit of their own. 100,000 of them with that many samples take about two seconds and 300 MB.
+
+The multiples cut the trail into steps, and a last step that's shorter than half the spacing joins the one before. The sample that ends a step shows its grade. `steepest` is the steepest step, up or down. Each `steep` line is a whole run of steps that all climb, or all descend, by more than the limit, with its grade from end to end. A `lowest`, `highest`, `steepest` or `steep` line ends with `filled` if any of its samples is filled, so check those on foot.
+
+With `--json`, a missing grade, waypoint or steepest step is `null`.
+
+    $ echo trail 25 10 40 10 40 20 | tmp/main --json testdata/valley 2> /dev/null
+    {"samples":[{"distance":0.000,"x":40.000,"y":10.000,"height":101.000,"filled":false,"grade":null,"waypoint":1},{"distance":10.000,"x":40.000,"y":20.000,"height":103.000,"filled":true,"grade":20.0,"waypoint":2}],"lowest":{"height":101.000,"at":0.000,"filled":false},"highest":{"height":103.000,"at":10.000,"filled":true},"steepest":{"grade":20.0,"from":0.000,"to":10.000,"filled":true},"steep":[{"grade":20.0,"from":0.000,"to":10.000,"filled":true}],"climb":2.000,"descent":0.000}
+
 ## Tiles
 A tile is a square ESRI ASCII grid whose name ends in .asc, with positions and heights in metres. It may begin with a UTF-8 byte order mark. Neighbors may share their edge cells, as those in testdata/valley do, or just touch. A tile that's malformed, crashes the module or doesn't line up with the others is named on standard error and left out.
 
@@ -45,11 +73,17 @@ Heights are interpolated between the cells' centres. A void is filled from its r
 
 ## How far it's checked
 **Proved,** of every profile that's cut:
-- Its samples start at one endpoint and end at the other, and their distances are exact multiples of the spacing, apart from the last. The line's length and each position are rounded to the millimetre.
+- It has a sample at each multiple of the spacing from its start, and at each waypoint or endpoint. It has no others, and no distance gets two. A sample on several waypoints has the first one's number. Each leg's length and each position are rounded to the millimetre.
 - Each height is the bilinear mean of those cells around its point that have ground, to the nearest millimetre, and so lies between their lowest and highest. It's marked as filled exactly when the module's mask has a void in one of them.
 - A point has one height and one mark, whichever line it's on. On a row or column of cell centres, such as a shared edge, they depend on no cell to either side.
 - Its climb is the sum of its rises, and climb minus descent is the last height minus the first.
 - The rows and totals that go to be printed are the profile's.
+
+**Proved,** of every trail:
+- Its steps run from its start to its end, and are cut at just those multiples of the spacing that are half a spacing or more from the end.
+- Every steep step is in exactly one stretch, and no other step is in any. Stretches are in order, and each is a whole run of steps that are steep the same way.
+- Each grade is from end to end, to the nearest tenth of a percent with halves away from zero. A step or a stretch is marked as filled exactly when one of its samples is.
+- `lowest`, `highest` and `steepest` are the first of their kind, and these, the grades and the stretches are what goes to be printed.
 
 It's also proved that a well-formed request is only refused if it has too many samples, a sample has no ground, or looking up its cells fails.
 
@@ -63,4 +97,5 @@ The proofs stop at the module. They take its cells as they come, once rounded to
 - That the module says the same after a crash. The tests kill the real one while it's idle, while it loads, and in each batch of a long request, and they move, damage and restore the folder in between.
 - The sandbox. test/test_sandbox.py has the module try to read files outside the folder and change those in it, before and after a crash.
 - Reading the tiles. test/test_reading.py cuts off their ends at every byte, and checks that byte order marks and shorter spellings of nodata change no answer, before or after a crash. test/test_demtiles.py checks which values are holes.
+- That a trail of two waypoints matches the plain request. The same code cuts both, and test/test_trails.py compares them. It also holds a thousand random trails, and one of 100,000 waypoints, to a plain model.
 - Reading requests, choosing the tiles, rounding the module's heights to millimetres, and writing the table and the JSON.
