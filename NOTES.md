@@ -1,11 +1,22 @@
 # Notes
 
+## Open question
+**With `--noise`, should climb minus descent still be the last height minus the first?** Leaving out every small wiggle would break that rule (5, below) where a profile begins or ends with one, or is nothing else. The rule stands for now, so on just those profiles the difference is added to one total, although it's no rise or fall that counts. With `--noise 1`:
+
+| Heights | The rises and falls that count | The answer |
+|-|-|-|
+| 100, 100.4 | climb 0, descent 0 | climb 0.4, descent 0 |
+| 100, 103, 102.6 | climb 3, descent 0 | climb 3, descent 0.4 |
+| 100, 99.7, 105, 102, 102.3 | climb 5.3, descent 3 | the same, since the two ends cancel |
+
+What's added is less than twice the noise, however long the profile is. If you'd rather have the middle column, rule 5 and SPEC.md need an exception.
+
 ## Rules that must always hold
 1. A filled cell is never lower than the lowest measured cell on its void's rim. This stands over SPEC.md's opening, "never sits below any neighbor", so a fill may be lower than some of its neighbors.
 2. Filling never creates a pit, either in the void or beside it, and never deepens one that the survey has. This is a rule of its own, which the first doesn't imply.
 3. Samples fall at exactly the spacing that I asked for, plus the two endpoints and any waypoints between them, and no distance gets two. The spacing never restarts or drifts at a waypoint, and no waypoint is skipped.
 4. A point on a seam has one height, whichever tile I come from.
-5. Total climb minus total descent is the last height minus the first.
+5. Total climb minus total descent is the last height minus the first, with or without `--noise`.
 6. After a crash, I get the answers that I would have got without it, and never different ones.
 7. A height is marked as filled exactly when a filled cell went into it.
 8. A byte order mark, or a shorter spelling of nodata as README.md describes, changes no answer, before or after a crash.
@@ -13,6 +24,9 @@
 10. A fill has no notch where the water on every side runs downhill from the rim and has another way out. The one exception is a known fault, where two voids tie, which README.md lists. Fills may change to mend it.
 11. Every steep step of a trail is in exactly one reported stretch, and no other step is in any.
 12. A trail of two waypoints has the distances, positions, heights, filled marks, climb and descent of the plain request.
+13. `--noise` never makes the climb or the descent larger.
+14. `--noise` changes only those two totals. Samples, marks, grades, lowest, highest, steep stretches and refusals don't depend on it.
+15. Without `--noise`, or with `--noise 0`, every rise and fall from one sample to the next counts.
 
 ## Other rules
 - Voids, rims and drainage all count diagonal neighbors.
@@ -27,6 +41,9 @@
 - The ground reaches the outer border of the outermost cells. If any sample has no ground, the whole request is refused.
 - Endpoints and waypoints are rounded to the millimetre, and must be within 1,000,000 km of zero. A spacing that isn't a whole number of millimetres is refused.
 - Distance is horizontal. Climb and descent count only what the samples show.
+- With `--noise`, a rise or a fall counts if it's at least that large, and then in full, between its lowest and highest samples. It goes on until the ground turns back from its furthest sample by the noise or more. Filled samples and those at waypoints are like any others.
+- The first rise that counts begins at the lowest sample so far, and the first fall at the highest, which needn't be the profile's first.
+- The noise is from 0 to 1000 m, with at most three decimals. It's judged by its value and never rounded, so 0.5000 and 1e-3 will do, and 0.0005 won't. Anything else stops the command with exit code 2, before it loads any tiles.
 - A line or a trail of no length has one sample. A blank request gets no answer.
 - A request is a trail only if its first word is `trail`, in lower case.
 - Each leg of a trail has its length and positions rounded as a line's are, and distance runs on from those rounded lengths. Waypoints are numbered from 1, and a sample on several has the first one's number.
