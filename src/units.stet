@@ -5,6 +5,7 @@ pub const max_coordinate = 1_000_000_000_000
 
 pub type Coordinate = Int where -max_coordinate <= it <= max_coordinate
 pub type Spacing = Int where it >= 1
+pub type Noise = Int where 0 <= it <= 1_000_000  // the smallest rise or fall that counts
 
 // A grade is a whole number of tenths of a percent, so it's compared as it's shown.
 pub type Grade = Int
