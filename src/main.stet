@@ -1,4 +1,4 @@
-// profile [--json] FOLDER
+// profile [--json] [--noise METRES] FOLDER
 //
 // Loads the folder's tiles once, and then answers each request on standard input.
 import cli
@@ -11,11 +11,13 @@ import ./profile
 import ./region { Region, matches_module }
 import ./request { Request }
 import ./tiles
-import ./units { metres }
+import ./units { Metres, Noise, metres }
 
 const refused_exit_code = 1
 const no_region_exit_code = 2
 const stream_exit_code = 3
+
+type NoiseOption = Metres where 0 <= it <= 1000, "must be from 0 to 1000"
 
 // Cuts terrain profiles across the .asc tiles in FOLDER. Reads one request from each line of
 // standard input, in metres, for a line or for a trail of two or more waypoints:
@@ -24,23 +26,28 @@ const stream_exit_code = 3
 // LIMIT is the steepest grade that you accept, in percent.
 data Options {
   folder: cli.File,
-  json: Bool,  // answer each request with one line of JSON
+  json: Bool,              // answer each request with one line of JSON
+  noise: NoiseOption = 0,  // leave smaller rises and falls out of climb and descent
 }
 
-Options is cli.Cli { folder as "FOLDER" }
+Options is cli.Cli { folder as "FOLDER", noise as "--noise METRES" }
 
 type Refusal { reason: Text }
 
-fn find(line: [u8], region: Region) -> Findings {
+fn find(line: [u8], region: Region, noise: Noise) -> Findings {
   // These, and the closure's claim, tie what `cut` and `Grading` promise to this request and to the
   // module.
-  claim before profile.cut(asked, grid, _) { request.parse(line) == asked and grid == region.grid }
+  claim before profile.cut(asked, grid, _, _) {
+    request.parse(line) == asked and grid == region.grid
+  }
+
   claim if succeeds { profile.cut returned result.profile }
+  claim if succeeds { result.profile.noise == noise }
   claim if succeeds { is_graded_as_asked(result, request.parse(line)) }
   claim if fails { request.parse failed _ or profile.cut failed _ }
 
   asked = request.parse(line)
-  cut = profile.cut(asked, region.grid, cells => {
+  cut = profile.cut(asked, region.grid, noise, cells => {
     claim if succeeds { matches_module(result, cells) }
 
     region.look_up(cells)
@@ -56,8 +63,8 @@ spec fn is_graded_as_asked(findings: Findings, asked: Request) -> Bool {
     and is_grading(grading, findings.profile.samples, asked.spacing, limit)
 }
 
-fn find_or_refuse(line: [u8], region: Region) -> Findings {
-  find(line, region) catch e {
+fn find_or_refuse(line: [u8], region: Region, noise: Noise) -> Findings {
+  find(line, region, noise) catch e {
     reason = match e {
       tiles.Unavailable(problem) => problem.reason
       request.BadRequest(mistake) => "{mistake.message}"
@@ -72,11 +79,11 @@ fn find_or_refuse(line: [u8], region: Region) -> Findings {
 }
 
 // Answers until the input ends, and returns whether every request was accepted.
-fn serve(region: Region, format: Format) -> Bool {
+fn serve(region: Region, noise: Noise, format: Format) -> Bool {
   var accepted_all = true
   io.each_stdin_line(line => {
     if line.trim().is_empty() { return }
-    text = answer.findings_text(find_or_refuse(line, region), format) catch refusal {
+    text = answer.findings_text(find_or_refuse(line, region, noise), format) catch refusal {
       accepted_all = false
       answer.refusal_text(refusal.reason, format)
     }
@@ -95,7 +102,7 @@ fn main() -> u8 {
 
   Log.line("profile: ready, with {region.tile_count} of the folder's tiles")
   format: Format = if options.json { :json } else { :table }
-  accepted_all = serve(region, format) catch e {
+  accepted_all = serve(region, options.noise.units, format) catch e {
     return io.report(stream_exit_code, "profile: {e}")
   }
 

@@ -375,3 +375,257 @@ test "with --json, a trail has the same facts" with scenarios {
   ].join("")
   check_answers("--json testdata/seam", input, expected, exit_code: 1)
 }
+
+test "--noise leaves out small dips and bumps, in either direction" with scenarios {
+  input = """
+    0 0 60 0 10
+    60 0 0 0 10
+    """
+  expected = """
+         distance            x            y       height
+            0.000        0.000        0.000      100.000
+           10.000       10.000        0.000      100.600
+           20.000       20.000        0.000      100.300
+           30.000       30.000        0.000      103.000
+           40.000       40.000        0.000      102.200
+           50.000       50.000        0.000      102.500
+           60.000       60.000        0.000      101.000
+    climb 3.000 descent 2.000
+         distance            x            y       height
+            0.000       60.000        0.000      101.000
+           10.000       50.000        0.000      102.500
+           20.000       40.000        0.000      102.200
+           30.000       30.000        0.000      103.000
+           40.000       20.000        0.000      100.300
+           50.000       10.000        0.000      100.600
+           60.000        0.000        0.000      100.000
+    climb 2.000 descent 3.000
+    """
+  check_answers("--noise 1 testdata/wiggles", input, expected)
+}
+
+test "a dip of exactly the noise counts, at any spacing" with scenarios {
+  input = """
+    0 0 30 0 10
+    0 10 30 10 10
+    0 0 30 0 2.5
+    """
+  expected = """
+         distance            x            y       height
+            0.000        0.000        0.000      100.000
+           10.000       10.000        0.000      102.000
+           20.000       20.000        0.000      101.500
+           30.000       30.000        0.000      104.000
+    climb 4.500 descent 0.500
+         distance            x            y       height
+            0.000        0.000       10.000      100.000
+           10.000       10.000       10.000      102.000
+           20.000       20.000       10.000      101.501
+           30.000       30.000       10.000      104.000
+    climb 4.000 descent 0.000
+         distance            x            y       height
+            0.000        0.000        0.000      100.000
+            2.500        2.500        0.000      100.500
+            5.000        5.000        0.000      101.000
+            7.500        7.500        0.000      101.500
+           10.000       10.000        0.000      102.000
+           12.500       12.500        0.000      101.875
+           15.000       15.000        0.000      101.750
+           17.500       17.500        0.000      101.625
+           20.000       20.000        0.000      101.500
+           22.500       22.500        0.000      102.125
+           25.000       25.000        0.000      102.750
+           27.500       27.500        0.000      103.375
+           30.000       30.000        0.000      104.000
+    climb 4.500 descent 0.500
+    """
+  check_answers("--noise 0.5 testdata/dips", input, expected)
+}
+
+test "a slope counts in full, however little each sample differs from the next" with scenarios {
+  input = """
+    0 0 50 0 10
+    0 10 50 10 10
+    """
+  expected = """
+         distance            x            y       height
+            0.000        0.000        0.000      100.000
+           10.000       10.000        0.000      105.000
+           20.000       20.000        0.000      104.200
+           30.000       30.000        0.000      104.600
+           40.000       40.000        0.000      103.800
+           50.000       50.000        0.000      110.000
+    climb 11.200 descent 1.200
+         distance            x            y       height
+            0.000        0.000       10.000      100.000
+           10.000       10.000       10.000      100.300
+           20.000       20.000       10.000      100.600
+           30.000       30.000       10.000      100.900
+           40.000       40.000       10.000      101.200
+           50.000       50.000       10.000      101.300
+    climb 1.300 descent 0.000
+    """
+  check_answers("--noise 1 testdata/slopes", input, expected)
+}
+
+test "level ground has no climb, and --noise changes no refusal" with scenarios {
+  input = """
+    0 0 40 0 10
+    10 0 10 0 10
+    0 0 90 0 10
+    """
+  expected = """
+         distance            x            y       height
+            0.000        0.000        0.000       50.000
+           10.000       10.000        0.000       50.200
+           20.000       20.000        0.000       49.900
+           30.000       30.000        0.000       50.100
+           40.000       40.000        0.000       50.000
+    climb 0.000 descent 0.000
+         distance            x            y       height
+            0.000       10.000        0.000       50.200
+    climb 0.000 descent 0.000
+    error: there's no elevation data at 50.000 0.000
+    """
+  check_answers("--noise 0.5 testdata/level", input, expected, exit_code: 1)
+}
+
+test "--noise changes only the totals of a trail" with scenarios {
+  input = """
+    trail 10 5 0 0 40 0
+    trail 20 10 0 20 10 20 30 20 30 40
+    trail 20 10 0 0 30 0 0 0
+    """
+  expected = """
+         distance            x            y       height        grade
+            0.000        0.000        0.000      100.000            - waypoint 1
+           10.000       10.000        0.000      102.000         20.0
+           20.000       20.000        0.000      101.200         -8.0
+           30.000       30.000        0.000      104.000         28.0
+           40.000       40.000        0.000      101.000        -30.0 waypoint 2
+    lowest 100.000 at 0.000
+    highest 104.000 at 30.000
+    steepest -30.0 from 30.000 to 40.000
+    steep 20.0 from 0.000 to 10.000
+    steep -8.0 from 10.000 to 20.000
+    steep 28.0 from 20.000 to 30.000
+    steep -30.0 from 30.000 to 40.000
+    climb 4.000 descent 3.000
+         distance            x            y       height        grade
+            0.000        0.000       20.000      100.000            - waypoint 1
+           10.000       10.000       20.000      102.000            - waypoint 2
+           20.000       20.000       20.000      101.500          7.5
+           30.000       30.000       20.000      101.500            - filled waypoint 3
+           40.000       30.000       30.000      101.500          0.0
+           50.000       30.000       40.000      104.000         25.0 waypoint 4
+    lowest 100.000 at 0.000
+    highest 104.000 at 50.000
+    steepest 25.0 from 40.000 to 50.000
+    steep 25.0 from 40.000 to 50.000
+    climb 4.000 descent 0.000
+         distance            x            y       height        grade
+            0.000        0.000        0.000      100.000            - waypoint 1
+           20.000       20.000        0.000      101.200          6.0
+           30.000       30.000        0.000      104.000            - waypoint 2
+           40.000       20.000        0.000      101.200          0.0
+           60.000        0.000        0.000      100.000         -6.0 waypoint 3
+    lowest 100.000 at 0.000
+    highest 104.000 at 30.000
+    steepest 6.0 from 0.000 to 20.000
+    climb 4.000 descent 4.000
+    """
+  check_answers("--noise 1 testdata/plateau", input, expected)
+}
+
+test "--noise applies to trails and lines as JSON" with scenarios {
+  input = """
+    trail 20 10 0 0 10 0 30 0 60 0
+    0 0 60 0 10
+    """
+  expected = [
+    `{"samples":[`,
+    `{"distance":0.000,"x":0.000,"y":0.000,"height":100.000,"filled":false,`,
+    `"grade":null,"waypoint":1},`,
+    `{"distance":10.000,"x":10.000,"y":0.000,"height":100.600,"filled":false,`,
+    `"grade":null,"waypoint":2},`,
+    `{"distance":20.000,"x":20.000,"y":0.000,"height":100.300,"filled":false,`,
+    `"grade":1.5,"waypoint":null},`,
+    `{"distance":30.000,"x":30.000,"y":0.000,"height":103.000,"filled":false,`,
+    `"grade":null,"waypoint":3},`,
+    `{"distance":40.000,"x":40.000,"y":0.000,"height":102.200,"filled":false,`,
+    `"grade":9.5,"waypoint":null},`,
+    `{"distance":60.000,"x":60.000,"y":0.000,"height":101.000,"filled":false,`,
+    `"grade":-6.0,"waypoint":4}],`,
+    `"lowest":{"height":100.000,"at":0.000,"filled":false},`,
+    `"highest":{"height":103.000,"at":30.000,"filled":false},`,
+    `"steepest":{"grade":9.5,"from":20.000,"to":40.000,"filled":false},`,
+    `"steep":[],`,
+    `"climb":3.000,"descent":2.000}`,
+    "\n",
+    `{"samples":[`,
+    `{"distance":0.000,"x":0.000,"y":0.000,"height":100.000,"filled":false},`,
+    `{"distance":10.000,"x":10.000,"y":0.000,"height":100.600,"filled":false},`,
+    `{"distance":20.000,"x":20.000,"y":0.000,"height":100.300,"filled":false},`,
+    `{"distance":30.000,"x":30.000,"y":0.000,"height":103.000,"filled":false},`,
+    `{"distance":40.000,"x":40.000,"y":0.000,"height":102.200,"filled":false},`,
+    `{"distance":50.000,"x":50.000,"y":0.000,"height":102.500,"filled":false},`,
+    `{"distance":60.000,"x":60.000,"y":0.000,"height":101.000,"filled":false}],`,
+    `"climb":3.000,"descent":2.000}`,
+  ].join("")
+  check_answers("--json --noise 1.000 testdata/wiggles", input, expected)
+}
+
+test "--noise 0 counts every rise and fall" with scenarios {
+  input = """
+    0 0 60 0 10
+    """
+  expected = """
+         distance            x            y       height
+            0.000        0.000        0.000      100.000
+           10.000       10.000        0.000      100.600
+           20.000       20.000        0.000      100.300
+           30.000       30.000        0.000      103.000
+           40.000       40.000        0.000      102.200
+           50.000       50.000        0.000      102.500
+           60.000       60.000        0.000      101.000
+    climb 3.600 descent 2.600
+    """
+  check_answers("--noise 0 testdata/wiggles", input, expected)
+}
+
+test "with --noise, climb minus descent is still the last height minus the first" with scenarios {
+  with_tool(() => {
+    answers = run_command("--noise 1 testdata/wiggles", input: "0 0 20 0 10\n0 0 50 0 10\n").stdout
+    expect answers.lines().filter(line => line.starts_with("climb"))
+      == ["climb 0.300 descent 0.000", "climb 3.000 descent 0.500"]
+  })
+}
+
+test "the noise is judged by its value" with scenarios {
+  (noise, totals) = each(
+    ("1e-3", "climb 3.600 descent 2.600"),
+    ("0.8000", "climb 3.000 descent 2.000"),
+    ("1000", "climb 1.000 descent 0.000"),
+  )
+  with_tool(() => {
+    result = run_command("--noise {noise} testdata/wiggles", input: "0 0 60 0 10\n")
+    expect result.stdout.ends_with("\n{totals}\n")
+  })
+}
+
+test "a bad noise stops the command before it loads any tiles" with scenarios {
+  noise = each("0.0005", "1.0001", "-0.001", "1000.001", "1e99", "nan", "1m")
+  with_tool(() => {
+    // Loading testdata/mixed would print warnings.
+    result =
+      run_command("--noise {noise} testdata/{each("wiggles", "mixed")}", input: "0 0 60 0 10\n")
+    expect result.exit_code == 2 and result.stdout == ""
+    expect result.stderr.starts_with("profile: --noise") and result.stderr.lines().size == 1
+  })
+}
+
+test "--help shows --noise" with scenarios {
+  with_tool(() => {
+    expect run_command("--help").stdout.contains("--noise METRES")
+  })
+}

@@ -2,7 +2,8 @@
 import ./grid { Grid, Ground, Index, Terrain, far_cells_dont_matter }
 import ./request { Request }
 import ./route { Station }
-import ./units { Point }
+import ./totals { Totals }
+import ./units { Noise, Point }
 
 // A slip in the spacing mustn't exhaust the memory of a service that takes minutes to restart.
 pub const max_samples = 1_000_000
@@ -13,11 +14,12 @@ const batch_size = 4096
 pub data Sample { station: Station, ground: Ground }
 
 pub type Profile {
-  pub readonly samples: List<Sample> = [],
-  pub readonly climb: Int = 0,
-  pub readonly descent: Int = 0,
+  pub readonly samples: List<Sample>,
+  pub readonly noise: Noise,
+  pub readonly climb: Int,
+  pub readonly descent: Int,
 }
-  claim @climb == total_rise(@samples)
+  claim if @noise == 0 { @climb == total_rise(@samples) }
   claim @climb >= 0 and @descent >= 0
   claim @climb - @descent == net_rise(@samples)
 
@@ -33,15 +35,9 @@ spec fn net_rise(samples: [Sample]) -> Int {
   samples[samples.size - 1].ground.height - samples[0].ground.height
 }
 
-fn Profile.add(edit self, sample: Sample) {
-  claim @samples == old @samples + [sample]
-
-  if @samples.last() is some(previous) {
-    rise = sample.ground.height - previous.ground.height
-    if rise > 0 { @climb += rise } else { @descent -= rise }
-  }
-
-  @samples.push(sample)
+fn Profile.new(take samples: List<Sample>, noise: Noise) -> Profile {
+  Totals { climb, descent } = Totals(samples.map(sample => sample.ground.height), noise)
+  Profile { samples, noise, climb, descent }
 }
 
 pub type CutError = too_many_samples(i128) | no_ground(Point)
@@ -82,7 +78,13 @@ spec fn was_fetched_from(terrain: Terrain) -> Bool {
 }
 
 // `look_up` returns the ground of each of the given cells that has any.
-pub fn cut<E>(request: Request, grid: Grid, look_up: fn([Index]) -> Terrain fails E) -> Profile {
+pub fn cut<E>(
+  request: Request,
+  grid: Grid,
+  noise: Noise,
+  look_up: fn([Index]) -> Terrain fails E,
+) -> Profile {
+  claim if succeeds { result.noise == noise }
   claim if succeeds {
     result.samples.map(sample => sample.station) == request.route.stations(request.spacing)
   }
@@ -116,7 +118,7 @@ pub fn cut<E>(request: Request, grid: Grid, look_up: fn([Index]) -> Terrain fail
   if count > max_samples { fail CutError.too_many_samples(count) }
 
   stations = request.route.stations(request.spacing)
-  var profile = Profile {}, cells = Terrain()
+  var samples = List<Sample>(), cells = Terrain()
   for index, station in stations {
     // `cells` is right for the rest of this batch.
     invariant every terrain: Terrain {
@@ -145,8 +147,8 @@ pub fn cut<E>(request: Request, grid: Grid, look_up: fn([Index]) -> Terrain fail
     }
 
     ground = grid.ground_at(point, cells) else fail CutError.no_ground(point)
-    profile.add(Sample { station, ground })
+    samples.push(Sample { station, ground })
   }
 
-  profile
+  Profile(samples, noise)
 }

@@ -6,7 +6,7 @@ const metre_grid = Grid { origin: Point { x: 0, y: 0 }, cell_size: 1000 }
 // Cuts eastward along one row of cells that have these heights.
 fn cut_row(heights: [Height], length: Int, spacing: Int) -> Profile {
   request = Request { route: Route([Point { x: 0, y: 0 }, Point { x: length, y: 0 }]), spacing }
-  cut(request, metre_grid, cells => {
+  cut(request, metre_grid, 0, cells => {
     Map.of_pairs(cells.filter_map(cell => {
       (cell, Ground { height: try heights.get(cell.column), is_filled: false })
     }))
@@ -45,6 +45,7 @@ test "the samples at waypoints count toward the limit" {
   expect cut(
     Request { route: Route(waypoints), spacing: 2 },
     metre_grid,
+    0,
     _ => Terrain(),
   ) fails :too_many_samples(1_000_001)
 }
