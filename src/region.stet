@@ -60,6 +60,15 @@ fn readable_tiles(folder: grants.Readable) -> List<TileFile> {
   files
 }
 
+fn load_all(tiles: TileSet) {
+  match tiles.load() {
+    :ok => {}
+    :failed(problem) => fail problem
+    // `despite_crashes` takes this as a crash, and tries again.
+    :timed_out | :canceled | :malformed => panic("the Python module didn't answer")
+  }
+}
+
 // A tile that can't be used is reported and left out. A reload reads just the tiles chosen here.
 pub fn Region.load(folder: grants.Readable) -> Region {
   readable = readable_tiles(folder)
@@ -77,7 +86,7 @@ pub fn Region.load(folder: grants.Readable) -> Region {
   }
 
   tiles = reopen.after_crash(() => TileSet.open(folder, grid, files))
-  despite_crashes(() => tiles.load())
+  despite_crashes(() => load_all(tiles))
   Region { grid, tile_count: files.size, tiles }
 }
 

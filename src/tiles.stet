@@ -39,7 +39,7 @@ pub port Tiles {
   TileSet.open(folder: grants.Readable, grid: Grid, files: [TileFile]) -> TileSet
 
   // Fails if a file no longer matches its digest, since the answers would then differ.
-  TileSet.load(self) readonly fails Unavailable
+  TileSet.load(self) readonly within forever -> ok | failed(Unavailable)
 
   // Gives none for a cell that's in no tile, or in a void that has no rim.
   TileSet.cells(self, indexes: [Index]) readonly -> List<Cell?> fails Unavailable
