@@ -1,8 +1,8 @@
 // Cuts a profile: the ground at each sample of a request, with the total climb and descent.
-import ./grid { Grid, Ground, Index, Terrain, far_cells_dont_matter }
+import ./grid { Grid, Ground, Height, Index, Terrain, far_cells_dont_matter }
 import ./request { Request }
 import ./route { Station }
-import ./totals { Totals }
+import ./totals { Totals, are_totals, net_rise, total_rise }
 import ./units { Noise, Point }
 
 // A slip in the spacing mustn't exhaust the memory of a service that takes minutes to restart.
@@ -19,21 +19,12 @@ pub type Profile {
   pub readonly climb: Int,
   pub readonly descent: Int,
 }
-  claim if @noise == 0 { @climb == total_rise(@samples) }
-  claim @climb >= 0 and @descent >= 0
-  claim @climb - @descent == net_rise(@samples)
+  claim are_totals(@climb, @descent, heights_of(@samples), @noise)
+  claim if @noise == 0 { @climb == total_rise(heights_of(@samples)) }
+  claim 0 <= @climb <= total_rise(heights_of(@samples)) and @descent >= 0
+  claim @climb - @descent == net_rise(heights_of(@samples))
 
-spec fn total_rise(samples: [Sample]) -> Int {
-  if samples.size < 2 { return 0 }
-  last = samples.size - 1
-  total_rise(samples[..last])
-    + max(samples[last].ground.height - samples[last - 1].ground.height, 0)
-}
-
-spec fn net_rise(samples: [Sample]) -> Int {
-  if samples.is_empty() { return 0 }
-  samples[samples.size - 1].ground.height - samples[0].ground.height
-}
+spec fn heights_of(samples: [Sample]) -> [Height] { samples.map(sample => sample.ground.height) }
 
 fn Profile.new(take samples: List<Sample>, noise: Noise) -> Profile {
   Totals { climb, descent } = Totals(samples.map(sample => sample.ground.height), noise)
@@ -132,7 +123,9 @@ pub fn cut<E>(
     }
 
     if index % batch_size == 0 {
-      cells = fetch(cells_for(stations[index..].first_items(batch_size), grid), look_up)
+      batch = stations[index..].first_items(batch_size)
+      prove batch[0] == station
+      cells = fetch(cells_for(batch, grid), look_up)
     }
 
     point = station.point

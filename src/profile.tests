@@ -1,4 +1,3 @@
-import ./grid { Height }
 import ./route { Route }
 
 const metre_grid = Grid { origin: Point { x: 0, y: 0 }, cell_size: 1000 }
