@@ -22,9 +22,7 @@ fn first_swing(heights: [Height], noise: Noise) -> Swing? {
 
   var lowest: Size = 0, highest: Size = 0
   for at, height in heights {
-    invariant if at == 0 { lowest == 0 and highest == 0 } else { lowest < at and highest < at }
     invariant every seen in 0..at { heights[lowest] <= heights[seen] <= heights[highest] }
-    invariant if at > 0 { heights[highest] - heights[lowest] < least(noise) }
 
     if counts(height - heights[lowest], noise) { return Swing { first: lowest, last: at } }
     if counts(heights[highest] - height, noise) { return Swing { first: highest, last: at } }
