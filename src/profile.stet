@@ -27,6 +27,8 @@ pub type Profile {
 spec fn heights_of(samples: [Sample]) -> [Height] { samples.map(sample => sample.ground.height) }
 
 fn Profile.new(take samples: List<Sample>, noise: Noise) -> Profile {
+  claim result.samples == samples and result.noise == noise
+
   Totals { climb, descent } = Totals(samples.map(sample => sample.ground.height), noise)
   Profile { samples, noise, climb, descent }
 }
@@ -122,13 +124,28 @@ pub fn cut<E>(
       }
     }
 
+    // Each sample so far has its point's ground.
+    invariant every terrain: Terrain {
+      if was_fetched_from(terrain) {
+        every sample in samples {
+          grid.is_ground_at(sample.station.point, terrain, sample.ground)
+        }
+      }
+    }
+
     if index % batch_size == 0 {
-      batch = stations[index..].first_items(batch_size)
-      prove batch[0] == station
-      cells = fetch(cells_for(batch, grid), look_up)
+      cells = fetch(cells_for(stations[index..].first_items(batch_size), grid), look_up)
     }
 
     point = station.point
+
+    // Without this step, the next takes a long search.
+    prove every terrain: Terrain {
+      if was_fetched_from(terrain) {
+        every cell in grid.cells_around(point) { cells.get(cell) == terrain.get(cell) }
+      }
+    }
+
     prove every terrain: Terrain {
       if was_fetched_from(terrain) {
         grid.has_ground(point, terrain) == grid.has_ground(point, cells) and every ground: Ground {
