@@ -57,6 +57,24 @@ With `--json`, a missing grade, waypoint or steepest step is `null`.
     $ echo trail 25 10 40 10 40 20 | tmp/main --json testdata/valley 2> /dev/null
     {"samples":[{"distance":0.000,"x":40.000,"y":10.000,"height":101.000,"filled":false,"grade":null,"waypoint":1},{"distance":10.000,"x":40.000,"y":20.000,"height":103.000,"filled":true,"grade":20.0,"waypoint":2}],"lowest":{"height":101.000,"at":0.000,"filled":false},"highest":{"height":103.000,"at":10.000,"filled":true},"steepest":{"grade":20.0,"from":0.000,"to":10.000,"filled":true},"steep":[{"grade":20.0,"from":0.000,"to":10.000,"filled":true}],"climb":2.000,"descent":0.000}
 
+## Survey noise
+`--noise METRES` leaves small wiggles out of the climb and the descent, for every line and trail in the run. It changes nothing else, and never makes either total larger. METRES is from 0 to 1000, with at most three decimals. The default is 0, which counts every rise and fall.
+
+    $ echo 0 0 60 0 10 | tmp/main --noise 1 testdata/wiggles 2> /dev/null
+         distance            x            y       height
+            0.000        0.000        0.000      100.000
+           10.000       10.000        0.000      100.600
+           20.000       20.000        0.000      100.300
+           30.000       30.000        0.000      103.000
+           40.000       40.000        0.000      102.200
+           50.000       50.000        0.000      102.500
+           60.000       60.000        0.000      101.000
+    climb 3.000 descent 2.000
+
+A rise or a fall counts if it's at least METRES, and then in full, between its lowest and highest samples. A rise goes on until the ground drops METRES or more below its highest sample, and a fall until the ground gets that far above its lowest.
+
+**Climb minus descent is still the last height minus the first.** So what the ground gains or loses before the first rise or fall that counts, and after the last, is taken together and added to one total. That's less than twice METRES. With `--noise 1`, the heights 100, 103 and 102.6 have a climb of 3 and a descent of 0.4, and 100 and 100.4 have a climb of 0.4.
+
 ## Tiles
 A tile is a square ESRI ASCII grid whose name ends in .asc, with positions and heights in metres. It may begin with a UTF-8 byte order mark. Neighbors may share their edge cells, as those in testdata/valley do, or just touch. A tile that's malformed, crashes the module or doesn't line up with the others is named on standard error and left out.
 
@@ -66,7 +84,7 @@ A file that's cut off inside its last number looks whole: -9999 can become a mea
 
     profile: a.asc doesn't end with a line break, so its last height may be cut off
 
-Heights are interpolated between the cells' centres. A void is filled from its rim, across seams, and then shaped so that water still drains through it. A fill is never the wall of a pond, even a real one, so **a path along a bank can show a notch among its filled samples.** The notch is one cell wide, and adds to the climb and the descent.
+Heights are interpolated between the cells' centres. A void is filled from its rim, across seams, and then shaped so that water still drains through it. A fill is never the wall of a pond, even a real one, so **a path along a bank can show a notch among its filled samples.** The notch is one cell wide, and counts toward the climb and the descent like any other dip.
 
 ## Known faults
 - **A needless notch where two voids tie.** Where a pond reaches two voids at exactly the same height, as when they share a rim cell, one may get a notch although the water can already leave through the other's fill. The last test of `Ridges` in test/test_notches.py has a ridge that's lowered from 41.819 m to 20 m, while its mirror image isn't. On random rough ground it's about one notch in a thousand. A mend would let the water that can already cross go first, in `_release_ponds`.
@@ -76,7 +94,9 @@ Heights are interpolated between the cells' centres. A void is filled from its r
 - It has a sample at each multiple of the spacing from its start, and at each waypoint or endpoint. It has no others, and no distance gets two. A sample on several waypoints has the first one's number. Each leg's length and each position are rounded to the millimetre.
 - Each height is the bilinear mean of those cells around its point that have ground, to the nearest millimetre, and so lies between their lowest and highest. It's marked as filled exactly when the module's mask has a void in one of them.
 - A point has one height and one mark, whichever line it's on. On a row or column of cell centres, such as a shared edge, they depend on no cell to either side.
-- Its climb is the sum of its rises, and climb minus descent is the last height minus the first.
+- Climb minus descent is the last height minus the first, whatever the noise.
+- With a noise of 0, its climb is the sum of all its rises. No other noise gives a larger climb or descent.
+- The rises and falls that count are just those that [Survey noise](#survey-noise) describes. One total is exactly their sum, and the other is too, or is larger by less than twice the noise.
 - The rows and totals that go to be printed are the profile's.
 
 **Proved,** of every trail:
@@ -87,7 +107,7 @@ Heights are interpolated between the cells' centres. A void is filled from its r
 
 It's also proved that a well-formed request is only refused if it has too many samples, a sample has no ground, or looking up its cells fails.
 
-The proofs stop at the module. They take its cells as they come, once rounded to the millimetre, and suppose that it always says the same of a cell. Given that, a crash part-way through a request can't change a height. They start from a request that's been read, and end before the answer is turned into text.
+The proofs stop at the module. They take its cells as they come, once rounded to the millimetre, and suppose that it always says the same of a cell. Given that, a crash part-way through a request can't change a height. They start from a request and a noise that have been read, and end before the answer is turned into text.
 
 **Checked on every call** to the module: each height is finite and within 1,000 km of zero, a cell is marked as filled exactly where the module's mask has a void, and a filled cell isn't below the lowest rim height that the module reports for it. An answer that fails counts as a crash. The mask and the rim height are the module's own word, so this wouldn't catch a module that's wrong about those too, or one that wrongly says a cell has no ground. A reload checks each file's SHA-256 against the one from the start.
 
@@ -98,4 +118,5 @@ The proofs stop at the module. They take its cells as they come, once rounded to
 - The sandbox. test/test_sandbox.py has the module try to read files outside the folder and change those in it, before and after a crash.
 - Reading the tiles. test/test_reading.py cuts off their ends at every byte, and checks that byte order marks and shorter spellings of nodata change no answer, before or after a crash. test/test_demtiles.py checks which values are holes.
 - That a trail of two waypoints matches the plain request. The same code cuts both, and test/test_trails.py compares them. It also holds a thousand random trails, and one of 100,000 waypoints, to a plain model.
-- Reading requests, choosing the tiles, rounding the module's heights to millimetres, and writing the table and the JSON.
+- That `--noise` changes only the two totals. test/test_noise.py compares 3,000 random requests with and without it, and holds their totals to a plain model.
+- Reading options and requests, choosing the tiles, rounding the module's heights to millimetres, and writing the table and the JSON.
