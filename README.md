@@ -92,22 +92,23 @@ Heights are interpolated between the cells' centres. A void is filled from its r
 ## How far it's checked
 **Proved,** of every profile that's cut:
 - It has a sample at each multiple of the spacing from its start, and at each waypoint or endpoint. It has no others, and no distance gets two. A sample on several waypoints has the first one's number. Each leg's length and each position are rounded to the millimetre.
-- Each height is the bilinear mean of those cells around its point that have ground, to the nearest millimetre, and so lies between their lowest and highest. It's marked as filled exactly when the module's mask has a void in one of them.
+- Each height is the bilinear mean of those cells around its point that have ground, to the nearest millimetre, and so lies between their lowest and highest. It's marked as filled exactly when the module says that one of them was a void.
 - A point has one height and one mark, whichever line it's on. On a row or column of cell centres, such as a shared edge, they depend on no cell to either side.
 - Climb minus descent is the last height minus the first, whatever the noise.
-- With a noise of 0, its climb is the sum of all its rises. No other noise gives a larger climb or descent.
-- The rises and falls that count are just those that [Survey noise](#survey-noise) describes. One total is exactly their sum, and the other is too, or is larger by less than twice the noise.
-- The rows and totals that go to be printed are the profile's.
+- With a noise of 0, the climb is the sum of all its rises. No other noise gives a larger climb or descent.
+- The climb is the sum of the rises that count, and the descent of the falls, as [Survey noise](#survey-noise) describes them. To make up for wiggles at the profile's ends, one of the two may be larger than that, by less than twice the noise.
+- The answer's rows and totals are the profile's.
 
 **Proved,** of every trail:
 - Its steps run from its start to its end, and are cut at just those multiples of the spacing that are half a spacing or more from the end.
 - Every steep step is in exactly one stretch, and no other step is in any. Stretches are in order, and each is a whole run of steps that are steep the same way.
 - Each grade is from end to end, to the nearest tenth of a percent with halves away from zero. A step or a stretch is marked as filled exactly when one of its samples is.
-- `lowest`, `highest` and `steepest` are the first of their kind, and these, the grades and the stretches are what goes to be printed.
+- `lowest` and `highest` are its lowest and highest samples, and `steepest` is its steepest step. A tie goes to the first.
+- The answer has just these grades, stretches and extremes.
 
-It's also proved that a well-formed request is only refused if it has too many samples, a sample has no ground, or looking up its cells fails.
+**Proved,** of refusals: once a request has been read, it's only refused if it has too many samples, a sample has no ground, or the module doesn't deliver its cells.
 
-The proofs stop at the module. They take its cells as they come, once rounded to the millimetre, and suppose that it always says the same of a cell. Given that, a crash part-way through a request can't change a height. They start from a request and a noise that have been read, and end before the answer is turned into text.
+The proofs start from a request and a noise that have been read, and end before the answer is turned into text. They don't cover the Python module, so nothing about how voids are filled is proved. They trust its cells, once rounded to the millimetre, and suppose that it always says the same of a cell. Given that, a crash part-way through a request can't change a height. That the answers come back after a crash is only tested, and [REVIEWS.md](REVIEWS.md) has a case where they don't.
 
 **Checked on every call** to the module: each height is finite and within 1,000 km of zero, a cell is marked as filled exactly where the module's mask has a void, and a filled cell isn't below the lowest rim height that the module reports for it. An answer that fails counts as a crash. The mask and the rim height are the module's own word, so this wouldn't catch a module that's wrong about those too, or one that wrongly says a cell has no ground. A reload checks each file's SHA-256 against the one from the start.
 
