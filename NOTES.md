@@ -1,16 +1,5 @@
 # Notes
 
-## Open question
-**With `--noise`, should climb minus descent still be the last height minus the first?** Leaving out every small wiggle would break that rule (5, below) where a profile begins or ends with one, or is nothing else. The rule stands for now, so on just those profiles the difference is added to one total, although it's no rise or fall that counts. With `--noise 1`:
-
-| Heights | The rises and falls that count | The answer |
-|-|-|-|
-| 100, 100.4 | climb 0, descent 0 | climb 0.4, descent 0 |
-| 100, 103, 102.6 | climb 3, descent 0 | climb 3, descent 0.4 |
-| 100, 99.7, 105, 102, 102.3 | climb 5.3, descent 3 | the same, since the two ends cancel |
-
-What's added is less than twice the noise, however long the profile is. If you'd rather have the middle column, rule 5 and SPEC.md need an exception.
-
 ## Rules that must always hold
 1. A filled cell is never lower than the lowest measured cell on its void's rim. This stands over SPEC.md's opening, "never sits below any neighbor", so a fill may be lower than some of its neighbors.
 2. Filling never creates a pit, either in the void or beside it, and never deepens one that the survey has. This is a rule of its own, which the first doesn't imply.
