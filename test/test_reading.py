@@ -27,6 +27,10 @@ def may_be_cut(name):
     return f"profile: {name} doesn't end with a line break, so its last height may be cut off\n"
 
 
+def may_be_hole(name, height):
+    return f"profile: {name} has a height of {height}, which may be an undeclared hole\n"
+
+
 def is_number(text):
     try:
         float(text)
@@ -150,6 +154,28 @@ class Spelling(ServiceTest):
         service.kill_module()
         after = [service.ask(request) for request in requests]
         self.assertTrue(expected == before == after)  # A diff would take minutes.
+
+
+class UnlikelyHeights(ServiceTest):
+    def test_a_hole_that_the_header_doesnt_declare_is_used_and_named(self):
+        start = "ncols 3\nnrows 3\nxllcenter 0\nyllcenter 0\ncellsize 1\n"
+        for rest, height, total in [
+            ("100 -500 9000\n100 -32768 100\n100 32767 100\n", "-32768.000", "32868.000"),
+            (
+                "NODATA_value -9999.9\n100 100 100\n100 -9999.900390625 100\n100 100 100\n",
+                "-9999.900", "10099.900",
+            ),
+        ]:
+            self.write("a.asc", start + rest)
+            service = self.start()
+            self.assertEqual(service.ask("0 1 2 1 1"), HEADING + (
+                "        0.000        0.000        1.000      100.000\n"
+                f"        1.000        1.000        1.000 {height:>12}\n"
+                "        2.000        2.000        1.000      100.000\n"
+                f"climb {total} descent {total}\n"
+            ))
+            self.assertEqual(service.finish(), 0)
+            self.assertEqual(service.log(), may_be_hole("a.asc", height) + ready(1))
 
 
 if __name__ == "__main__":
