@@ -177,6 +177,36 @@ class UnlikelyHeights(ServiceTest):
             self.assertEqual(service.finish(), 0)
             self.assertEqual(service.log(), may_be_hole("a.asc", height) + ready(1))
 
+    def test_just_the_used_tiles_with_an_unlikely_height_are_named_once_with_their_first(self):
+        likely = ["0", "-0.001", "8848.86", "-500", "-5e2", "-499.999", "9000", "9000.000"]
+        unlikely = ["-500.0001", "-500.001", "9000.001", "-9999", "-32768", "32767", "-1e6", "1e6"]
+        rng, expected, used = random.Random(1), [], 0
+        for number in range(400):
+            nodata = rng.choice(["-9999", "-32768", "32767", "0", "nan", LOWEST_FLOAT32])
+            words = rng.choices([*likely, nodata], k=9)
+            for _ in range(rng.randint(0, 3)):
+                drawn = f"{rng.uniform(-2000, 12000):.5f}"
+                words[rng.randrange(9)] = rng.choice([rng.choice(unlikely), drawn])
+            y, last = rng.choices([(0, words[8]), (0.5, words[8]), (0, "1e7")], [8, 1, 1])[0]
+
+            # Neighbors share an edge, where the mean of their readings could hide one.
+            name = f"{number:03}.asc"
+            start = f"ncols 3 nrows 3 xllcenter {2 * number} yllcenter {y} cellsize 1"
+            self.write(name, f"{start} NODATA_value {nodata} {' '.join(words[:8])} {last}\n")
+            if y == 0 and last == words[8]:
+                used += 1
+                heights = [Decimal(word) for word in words if word != nodata]
+                odd = [height for height in heights if not -500 <= height <= 9000]
+                expected += [may_be_hole(name, f"{height:.3f}") for height in odd[:1]]
+
+        service = self.start()
+        first = service.ask("0 1 0 1 1")
+        service.kill_module()
+        self.assertEqual(service.ask("0 1 0 1 1"), first)
+        self.assertIn(ready(used), service.log())
+        self.assertEqual(re.findall(r".*has a height.*\n", service.log()), expected)
+        self.assertGreater(len(expected), 100)
+
 
 if __name__ == "__main__":
     unittest.main()
