@@ -26,6 +26,7 @@
 - The region's grid is the one that most tiles are on. A tie goes to the first tile by name.
 - Tiles are ESRI ASCII grids, in metres.
 - A tile's position is rounded to the millimetre. Its cellsize has to be a whole number of millimetres, and its heights within 1,000 km of zero. Nodata is -9999 unless its header says otherwise.
+- A height is held to the limits of -500 m and 9,000 m before it's rounded, or averaged with another tile's. A tile that may also be cut off gets both warnings.
 - Hidden files and subfolders aren't read. A tile that's a link to a file of yours outside the folder is left out.
 - The ground reaches the outer border of the outermost cells. If any sample has no ground, the whole request is refused.
 - Endpoints and waypoints are rounded to the millimetre, and must be within 1,000,000 km of zero. A spacing that isn't a whole number of millimetres is refused.

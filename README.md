@@ -80,6 +80,10 @@ A tile is a square ESRI ASCII grid whose name ends in .asc, with positions and h
 
 A possible height, which is one within 1,000 km of zero, is a hole only if it equals the tile's nodata value. A value that's further out is also a hole if it's within 0.1% of a finite nodata value, so -3.4028235e+38 will do for -3.4028234663852886e+38. Any other impossible height leaves the tile out.
 
+A hole that the header doesn't declare, such as a -32768, can't be told from ground. So a tile with a measured height below -500 m or above 9,000 m is still used, but is named once at the start, on standard error, with the first such height in its file. The exit code doesn't change. An undeclared hole within those limits, such as a 0, gets no warning.
+
+    profile: a.asc has a height of -32768.000, which may be an undeclared hole
+
 A file that's cut off inside its last number looks whole: -9999 can become a measured height of -999 m. So a tile whose last byte isn't white space is still used, but is named once at the start, on standard error. The exit code doesn't change.
 
     profile: a.asc doesn't end with a line break, so its last height may be cut off
@@ -117,7 +121,7 @@ The proofs start from a request and a noise that have been read, and end before 
 - That a fill has no needless notch. On 4,000 small regions, test/test_notches.py checks that each notch is level with a rim cell whose water can't run downhill, or has no other way out. It doesn't count a way through a second void that has a rim cell at that same height, which is the known fault above.
 - That the module says the same after a crash. The tests kill the real one while it's idle, while it loads, and in each batch of a long request, and they move, damage and restore the folder in between.
 - The sandbox. test/test_sandbox.py has the module try to read files outside the folder and change those in it, before and after a crash.
-- Reading the tiles. test/test_reading.py cuts off their ends at every byte, and checks that byte order marks and shorter spellings of nodata change no answer, before or after a crash. test/test_demtiles.py checks which values are holes.
+- Reading the tiles. test/test_reading.py cuts off their ends at every byte, and checks that byte order marks and shorter spellings of nodata change no answer, before or after a crash. It also checks which of 400 tiles are named for an unlikely height. test/test_demtiles.py checks which values are holes.
 - That a trail of two waypoints matches the plain request. The same code cuts both, and test/test_trails.py compares them. It also holds a thousand random trails, and one of 100,000 waypoints, to a plain model.
 - That `--noise` changes only the two totals. test/test_noise.py compares 3,000 random requests with and without it, and holds their totals to a plain model.
 - Reading options and requests, choosing the tiles, rounding the module's heights to millimetres, and writing the table and the JSON.

@@ -6,7 +6,7 @@ import system
 import tasks
 import ./grid { Grid, Ground, Height, Index, Terrain }
 import ./tiles { Cell, FileName, TileFile, TileSet, Tiles, Unavailable }
-import ./units { Point }
+import ./units { Point, metres }
 
 // A crash may be bad luck, and so may a second one during the reload. A third is taken as final.
 const max_attempts = 3
@@ -29,6 +29,12 @@ fn leave_out(name: FileName, reason: Str) {
 fn warn_may_be_cut(name: FileName) {
   shown = name.utf8_lossy()
   Log.line("profile: {shown} doesn't end with a line break, so its last height may be cut off")
+}
+
+fn warn_may_be_hole(name: FileName, height: F64) {
+  shown = name.utf8_lossy()
+  rounded = units.to_millimetres(height) else panic("the port's claim has checked the height")
+  Log.line("profile: {shown} has a height of {metres(rounded)}, which may be an undeclared hole")
 }
 
 // Two tiles give the same result exactly when their cells line up.
@@ -79,6 +85,7 @@ pub fn Region.load(folder: grants.Readable) -> Region {
   for file in readable {
     if alignment(file.grid) == grid {
       if not file.ends_in_white_space { warn_may_be_cut(file.name) }
+      if file.unlikely_height is some(height) { warn_may_be_hole(file.name, height) }
       files.push(file)
     } else {
       leave_out(file.name, "its cells don't line up with the other tiles'")

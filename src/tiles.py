@@ -7,6 +7,9 @@ import threading
 import demtiles
 from stet import Cell, Grid, Point, TileFile, Unavailable
 
+# Nearly all of the Earth's land is within these heights, in metres.
+LOWEST_LIKELY, HIGHEST_LIKELY = -500, 9000
+
 
 def list_names(folder):
     try:
@@ -22,7 +25,8 @@ def inspect(folder, name):
     except demtiles.TileError as error:
         raise Unavailable(str(error)) from None
     grid = Grid(Point(tile.x, tile.y), tile.cell_size)
-    return TileFile(name, _digest(data), grid, data[-1:].isspace())
+    unlikely = (each for each in tile.heights if each < LOWEST_LIKELY or each > HIGHEST_LIKELY)
+    return TileFile(name, _digest(data), grid, data[-1:].isspace(), next(unlikely, None))
 
 
 class TileSet:

@@ -12,6 +12,7 @@ pub data TileFile {
   digest: Text,
   grid: Grid,
   ends_in_white_space: Bool,  // without that, nothing shows that its last height is whole
+  unlikely_height: F64?,      // the first that's below -500 m or above 9,000 m
 }
 
 // Heights here are in metres.
@@ -33,6 +34,9 @@ pub port Tiles {
   // Reads a whole tile without keeping it, so a malformed one crashes the module here, where the
   // crash has a name and costs no reload.
   inspect(folder: grants.Readable, name: FileName) readonly -> TileFile fails Unavailable
+    guarded claim if succeeds and result.unlikely_height is some(height) {
+      height.abs() < height_limit
+    }
 
   // This only notes what to load. A crash in the call that makes a handle can't be caught, so the
   // minutes of work are left to whichever of `load` and `cells` comes first.

@@ -61,7 +61,8 @@ class CutOff(ServiceTest):
             "climb 2.000 descent 1101.000\n"
         ))
         self.assertEqual(service.finish(), 0)
-        self.assertEqual(service.log(), may_be_cut("a.asc") + ready(1))
+        warnings = may_be_cut("a.asc") + may_be_hole("a.asc", "-999.000")
+        self.assertEqual(service.log(), warnings + ready(1))
 
     def test_wherever_a_tile_is_cut_it_is_whole_or_named_once(self):
         rng, expected = random.Random(1), []
@@ -79,6 +80,8 @@ class CutOff(ServiceTest):
                     expected.append(f"profile: left out {name}: ...\n")
                 elif size <= len(last):
                     expected.append(may_be_cut(name))
+                if kept == "-999" and not is_stray:
+                    expected.append(may_be_hole(name, "-999.000"))
 
         service = self.start()
         first = service.ask("3 0 4 1 1")
@@ -134,7 +137,8 @@ class Spelling(ServiceTest):
             "       20.000       20.000       10.000    -9990.000\n"
             "climb 8.500 descent 8.500\n"
         ))
-        self.assertEqual((service.finish(), service.log()), (0, ready(1)))
+        self.assertEqual(service.finish(), 0)
+        self.assertEqual(service.log(), may_be_hole("a.asc", "-9990.000") + ready(1))
 
     def test_how_tiles_are_written_changes_no_answer_before_or_after_a_crash(self):
         tiles = {f"{x}.asc": tile_text(x, 0, 5, rough) for x in range(0, 400, 4)}
