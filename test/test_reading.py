@@ -127,6 +127,19 @@ class Spelling(ServiceTest):
         self.assertEqual((service.finish(), service.process.stdout.read()), (2, ""))
         self.assertIn("left out a.asc: -3.39e+38 isn't a possible height", service.log())
 
+    def test_a_height_with_an_underscore_leaves_the_tile_out(self):
+        self.write("a.asc", tile_text(0, 0, 2, lambda x, y: 10 + x))
+        self.write("b.asc", tile_text(2, 0, 2, lambda x, y: "1_0" if (x, y) == (3, 1) else 10 + x))
+        service = self.start()
+        self.assertEqual(service.ask("0 1 1 1 1"), HEADING + (
+            "        0.000        0.000        1.000       10.000\n"
+            "        1.000        1.000        1.000       11.000\n"
+            "climb 1.000 descent 0.000\n"
+        ))
+        self.assertEqual(service.ask("0 1 3 1 1"), "error: there's no elevation data at 2.000 1.000\n")
+        self.assertEqual(service.finish(), 1)
+        self.assertEqual(service.log(), "profile: left out b.asc: '1_0' isn't a number\n" + ready(1))
+
     def test_a_possible_height_near_nodata_is_measured(self):
         rows = "-9990 -9990 -9990\n-9990 -9998.5 -9990\n-9990 -9990 -9990\n"
         self.write("a.asc", header(3, -9999) + rows)
