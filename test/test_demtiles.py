@@ -3,10 +3,12 @@
 import math
 import os
 import random
+import re
 import sys
 import unittest
 from decimal import Decimal
 from fractions import Fraction
+from itertools import product
 
 sys.dont_write_bytecode = True
 sys.path.insert(0, os.path.join(os.path.dirname(os.path.abspath(__file__)), "..", "legacy"))
@@ -128,6 +130,26 @@ class Reading(unittest.TestCase):
                 self.assertEqual(reading_of(finite, nodata=odd), "impossible", odd)
             self.assertEqual(reading_of(odd, nodata=odd), "hole", odd)
             self.assertEqual(reading_of(7, nodata=odd), 7, odd)
+
+    def test_a_damaged_number_is_only_read_if_it_is_still_a_plain_decimal(self):
+        plain = re.compile(rb"[-+]?([0-9]+[.]?[0-9]*|[.][0-9]+)([eE][-+]?[0-9]+)?")
+        words = b"ncols 01 nrows 1.00 xllcenter -12.5 yllcorner +30 cellsize 10e-01".split()
+        words += b"NODATA_value -9999 102.25".split()
+        misread = []
+        for place in [*range(1, len(words), 2), len(words) - 1]:
+            whole = words[place]
+            for at, byte, lost in product(range(len(whole) + 1), range(256), [0, 1]):
+                word = whole[:at] + bytes([byte]) + whole[at + lost:]
+                if word.split() != [word]:
+                    continue
+                try:
+                    parse_tile(b" ".join([*words[:place], word, *words[place + 1:]]))
+                    is_number = True
+                except TileError as error:
+                    is_number = "isn't a number" not in str(error)
+                if is_number != bool(plain.fullmatch(word)):
+                    misread.append(word)
+        self.assertEqual(misread, [])
 
     def test_a_malformed_tile_is_explained(self):
         for before, after, message in [
