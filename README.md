@@ -121,7 +121,7 @@ The proofs start from a request and a noise that have been read, and end before 
 - That a fill has no needless notch. On 4,000 small regions, test/test_notches.py checks that each notch is level with a rim cell whose water can't run downhill, or has no other way out. It doesn't count a way through a second void that has a rim cell at that same height, which is the known fault above.
 - That the module says the same after a crash. The tests kill the real one while it's idle, while it loads, and in each batch of a long request, and they move, damage and restore the folder in between.
 - The sandbox. test/test_sandbox.py has the module try to read files outside the folder and change those in it, before and after a crash.
-- Reading the tiles. test/test_reading.py cuts off their ends at every byte, and checks that byte order marks and shorter spellings of nodata change no answer, before or after a crash. It also checks which of 400 tiles are named for an unlikely height. test/test_demtiles.py checks which values are holes.
+- Reading the tiles. test/test_reading.py cuts off their ends at every byte, and checks that byte order marks and shorter spellings of nodata change no answer, before or after a crash. It also checks which of 400 tiles are named for an unlikely height. test/test_demtiles.py checks which values are holes, and which damaged words are still numbers.
 - That a trail of two waypoints matches the plain request. The same code cuts both, and test/test_trails.py compares them. It also holds a thousand random trails, and one of 100,000 waypoints, to a plain model.
 - That `--noise` changes only the two totals. test/test_noise.py compares 3,000 random requests with and without it, and holds their totals to a plain model.
 - Reading options and requests, choosing the tiles, rounding the module's heights to millimetres, and writing the table and the JSON.

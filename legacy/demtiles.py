@@ -24,6 +24,7 @@ HEADER_KEYS = {
     b"ncols", b"nrows", b"cellsize", b"nodata_value",
     b"xllcorner", b"yllcorner", b"xllcenter", b"yllcenter",
 }
+_UNDERSCORE = ord("_")
 
 # What the survey says of a cell. Filling doesn't change this.
 OUTSIDE, MEASURED, VOID = 0, 1, 2
@@ -98,9 +99,11 @@ def parse_tile(data):
 
 def _number(word):
     try:
-        return float(word)
+        if _UNDERSCORE not in word:  # float would take 1_0 for 10.
+            return float(word)
     except ValueError:
-        raise TileError("%r isn't a number" % word[:20].decode("latin-1")) from None
+        pass
+    raise TileError("%r isn't a number" % word[:20].decode("latin-1"))
 
 
 def _field(header, key):
