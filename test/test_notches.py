@@ -3,6 +3,7 @@
 import random
 import sys
 import unittest
+from itertools import permutations
 
 sys.dont_write_bytecode = True
 from drainage import at_edge, even_fill, runs_downhill, spread, voids
@@ -10,6 +11,16 @@ from harness import ServiceTest, tile_text
 from test_demtiles import N, cut_tile, filled
 
 REGIONS = 4000
+
+# The pond reaches both voids at 20 m, and can leave by the north one, which fills to 17 m.
+TIE = [
+    [50, 50,  0,  0,  0,  0],
+    [50, 50, 50,  N,  1,  0],
+    [50, 15, 20, 50,  1,  0],
+    [50, 50, 50,  N, 50, 50],
+    [50, 50, 50, 50, 50, 50],
+    [40, 40, 40, 40, 40, 40],
+]
 
 
 def rough_region(seed):
@@ -105,18 +116,18 @@ class Ridges(ServiceTest):
     def test_a_pond_that_reaches_two_voids_at_the_same_height_gets_one_notch(self):
         self.assertEqual(self.bank_of_pond(north_rim=20), [50, 20, 50, 39.749, 50])
 
-    def test_a_tie_between_two_voids_can_still_leave_a_needless_notch(self):
-        # This is README.md's known fault. The pond can leave by the north void, which fills to 17.
-        rows = [
-            [50, 50,  0,  0,  0,  0],
-            [50, 50, 50,  N,  1,  0],
-            [50, 15, 20, 50,  1,  0],
-            [50, 50, 50,  N, 50, 50],
-            [50, 50, 50, 50, 50, 50],
-            [40, 40, 40, 40, 40, 40],
-        ]
-        self.assertEqual(self.heights_along("13 12 13 14 1", rows), [20, 50, 16.966])
-        self.assertEqual(self.heights_along("13 13 13 11 1", rows[::-1]), [41.819, 50, 16.966])
+    def test_a_pond_that_drains_through_one_fill_needs_no_notch_in_the_other(self):
+        self.assertEqual(self.heights_along("13 11 13 14 1", TIE), [50, 41.819, 50, 16.966])
+        self.assertEqual(self.heights_along("13 14 13 11 1", TIE[::-1]), [50, 41.819, 50, 16.966])
+
+    def test_the_tiles_names_dont_decide_a_tie(self):
+        corners = [(10, 61), (13, 61), (10, 64), (13, 64)]
+        for names in permutations("abcd"):
+            for name, corner in zip(names, corners):
+                self.write(f"{name}.asc", tile_text(*corner, 3, lambda x, y: TIE[66 - y][x - 10]))
+            samples = self.start("--json").ask_json("13 62 13 65 1")["samples"]
+            heights = [float(sample["height"]) for sample in samples]
+            self.assertEqual(heights, [50, 41.819, 50, 16.966], names)
 
 
 if __name__ == "__main__":
