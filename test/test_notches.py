@@ -39,16 +39,40 @@ def rough_region(seed):
     return ground, filled(*[cut_tile(ground, x, y, side) for x, y in corners])
 
 
+def tied_region(seed):
+    """Returns ground whose ponds all spill at one height, into many voids, and its filled region."""
+    rng = random.Random(seed)
+    side, shares = rng.randint(6, 12), rng.choice([(1, 2, 5), (1, 1, 4), (1, 1, 1)])
+    west, south = [64 - rng.randint(0, side) for _ in range(2)]
+    ground = {
+        (west + c, south + r): rng.choices([rng.randint(0, 9), 10, 50], shares)[0]
+        for c in range(side) for r in range(side)
+    }
+    if rng.random() < 0.5:
+        ground |= dict.fromkeys(at_edge(ground, ground), 50)
+    ground |= dict.fromkeys(rng.sample(list(ground), rng.randint(2, len(ground) // 5)), N)
+    return ground, filled(cut_tile(ground, west, south, side))
+
+
+def cut_anew(ground, rng):
+    """Returns tiles of any sizes that cover just this ground, in any order. They may overlap."""
+    tiles, uncovered = [], set(ground)
+    for x, y in rng.sample(list(ground), len(ground)):
+        side = rng.randint(1, 5)
+        square = {(x + c, y + r) for c in range(side) for r in range(side)}
+        if not square <= ground.keys():
+            side, square = 1, {(x, y)}
+        if square & uncovered:
+            tiles.append(cut_tile(ground, x, y, side))
+            uncovered -= square
+    return tiles
+
+
 def has_another_way(source, void, rim, ground, height_of):
     """Says that water on a rim cell can do without the void. Rising no higher than that cell, it
     gets to everywhere that a channel could take it. All the region's edges count as one place."""
     level = ground[source]
     wet = {cell for cell in ground.keys() - void if height_of(cell) <= level}
-    for other_void, other_rim in voids(ground):
-        # Either void could be the one to let this water out. Such ties are README.md's known fault.
-        if any(ground[cell] == level for cell in other_rim):
-            wet -= other_void
-
     reached = spread([source], wet, ground)
     if at_edge(reached, ground):
         reached = spread(at_edge(wet, ground), wet, ground)
@@ -58,10 +82,10 @@ def has_another_way(source, void, rim, ground, height_of):
 
 
 class RoughGround(unittest.TestCase):
-    def test_every_notch_is_for_water_that_cant_run_downhill_or_has_no_other_way(self):
+    def check_notches(self, draw_region):
         notch_count, needless = 0, []
         for seed in range(REGIONS):
-            ground, region = rough_region(seed)
+            ground, region = draw_region(seed)
             for void, rim in voids(ground):
                 notches = {
                     region.height(cell) for cell in void
@@ -79,6 +103,21 @@ class RoughGround(unittest.TestCase):
                     needless.append(seed)
         self.assertEqual(needless, [])
         self.assertGreater(notch_count, REGIONS)
+
+    def test_every_notch_is_for_water_that_cant_run_downhill_or_has_no_other_way(self):
+        self.check_notches(rough_region)
+
+    def test_where_voids_tie_none_has_a_notch_that_the_others_could_spare_it(self):
+        self.check_notches(tied_region)
+
+    def test_the_same_ground_has_the_same_fill_however_its_tiles_are_cut_and_ordered(self):
+        changed = []
+        for seed in range(500):
+            for ground, region in [rough_region(seed), tied_region(seed)]:
+                other = filled(*cut_anew(ground, random.Random(seed)))
+                if any(other.height(cell) != region.height(cell) for cell in ground):
+                    changed.append(seed)
+        self.assertEqual(changed, [])
 
 
 class Ridges(ServiceTest):
