@@ -10,16 +10,19 @@
 7. A height is marked as filled exactly when a filled cell went into it.
 8. A byte order mark, or a shorter spelling of nodata as README.md describes, changes no answer, before or after a crash.
 9. A possible height that isn't the nodata value is never taken for a hole.
-10. A fill has no notch where the water on every side runs downhill from the rim and has another way out. The one exception is a known fault, where two voids tie, which README.md lists. Fills may change to mend it.
+10. A fill has no notch where the water on every side runs downhill from the rim and has another way out. That holds where voids tie, too: if a notch is needed, just one of them gets it.
 11. Every steep step of a trail is in exactly one reported stretch, and no other step is in any.
 12. A trail of two waypoints has the distances, positions, heights, filled marks, climb and descent of the plain request.
 13. `--noise` never makes the climb or the descent larger.
 14. `--noise` changes only those two totals. Samples, marks, grades, lowest, highest, steep stretches and refusals don't depend on it.
 15. Without `--noise`, or with `--noise 0`, every rise and fall from one sample to the next counts.
+16. The same ground gives the same heights, however its tiles are named or cut.
 
 ## Other rules
 - Voids, rims and drainage all count diagonal neighbors.
 - A fill may not be the wall of a pond, real or not. Water that a fill would dam gets a channel through it, which is a notch one cell wide, down to the rim on the pond's side.
+- Where either of two voids would do for a notch, the one whose rim cell is further west gets it, or else the one further south.
+- Water doesn't count as running downhill from a rim cell that has no lower measured neighbor, as on level ground. Such a cell gets a way through each void that it touches, even if its water could leave otherwise.
 - Water can leave at any edge of the region, even a valley's upstream end or a missing tile, so a fill may still stand across a valley whose water gets out there without rising above the void's rim. Measured ground is never changed, so a void's lowest rim cell can still be a low point.
 - Nodata at the region's edge, such as the sea, is filled like any other void. A void that touches no measured cell has no ground.
 - Where tiles share a cell, it gets the mean of their readings, and is a void only if none of them measured it.

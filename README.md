@@ -90,9 +90,6 @@ A file that's cut off inside its last number looks whole: -9999 can become a mea
 
 Heights are interpolated between the cells' centres. A void is filled from its rim, across seams, and then shaped so that water still drains through it. A fill is never the wall of a pond, even a real one, so **a path along a bank can show a notch among its filled samples.** The notch is one cell wide, and counts toward the climb and the descent like any other dip.
 
-## Known faults
-- **A needless notch where two voids tie.** Where a pond reaches two voids at exactly the same height, as when they share a rim cell, one may get a notch although the water can already leave through the other's fill. The last test of `Ridges` in test/test_notches.py has a ridge that's lowered from 41.819 m to 20 m, while its mirror image isn't. On random rough ground it's about one notch in a thousand. A mend would let the water that can already cross go first, in `_release_ponds`.
-
 ## How far it's checked
 **Proved,** of every profile that's cut:
 - It has a sample at each multiple of the spacing from its start, and at each waypoint or endpoint. It has no others, and no distance gets two. A sample on several waypoints has the first one's number. Each leg's length and each position are rounded to the millimetre.
@@ -118,7 +115,7 @@ The proofs start from a request and a noise that have been read, and end before 
 
 **Only tested:**
 - Everything in Python, which includes finding voids and rims, leaving no pits and giving a shared cell one height. test/test_fills.py holds the printed heights and marks to voids and rims that it works out from the tiles, on a thousand small regions whose tiles disagree where they overlap. On 500 more, it hides patches of known ground, and checks that water stands no deeper on the measured cells than it did before.
-- That a fill has no needless notch. On 4,000 small regions, test/test_notches.py checks that each notch is level with a rim cell whose water can't run downhill, or has no other way out. It doesn't count a way through a second void that has a rim cell at that same height, which is the known fault above.
+- That a fill has no needless notch. On 8,000 small regions, of which half are full of ties between voids, test/test_notches.py checks that each notch is level with a rim cell whose water can't run downhill, or has no way out but that void. On 1,000, it checks that the fills don't depend on how the tiles are cut or ordered.
 - That the module says the same after a crash. The tests kill the real one while it's idle, while it loads, and in each batch of a long request, and they move, damage and restore the folder in between.
 - The sandbox. test/test_sandbox.py has the module try to read files outside the folder and change those in it, before and after a crash.
 - Reading the tiles. test/test_reading.py cuts off their ends at every byte, and checks that byte order marks and shorter spellings of nodata change no answer, before or after a crash. It also checks which of 400 tiles are named for an unlikely height. test/test_demtiles.py checks which values are holes, and which damaged words are still numbers.

@@ -15,7 +15,7 @@ from array import array
 from bisect import bisect_left
 from collections import defaultdict, namedtuple
 from decimal import Decimal
-from itertools import compress
+from itertools import compress, groupby, takewhile
 
 MAX_HEIGHT = 1e6
 MAX_COORDINATE = 10**12
@@ -208,31 +208,52 @@ class Region:
             fill = _interpolate(void, rim)
             trapped = {cell for cell in rim if not self._runs_downhill(cell)}
             upward = sorted(rim, key=lambda cell: (rim[cell], cell in trapped, cell))
-            _breach_dams(fill, rim, upward, trapped, outlets=())
+            dam = _Dam(fill, rim, upward, outlets=())
+            for cell in upward[1:]:
+                if cell in trapped:
+                    dam.breach(cell)
             _level_hollows(fill, rim)
             self._store_fill(fill, min(rim.values()))
-            crossings += _crossings(first, rim, beyond)
+            # `first` depends on the order of the tiles, so it mustn't be what settles a tie.
+            crossings += _crossings(min(void, key=_northward), rim, beyond)
         self._release_ponds(crossings)
 
     def _release_ponds(self, crossings):
         """Water that runs downhill from a rim may still end in a dip, and back up against the fill.
         So this cuts a channel for each crossing that water has no other way to make. The lowest go
-        first, since one channel can spare a higher one."""
+        first, since one channel can spare a higher one. Those at the same level are weighed
+        together, since any of them may spare another."""
         if not crossings:
             return
+        crossings.sort(key=lambda each: (each.level, each.source, _northward(each.void_cell)))
+        last_crossings = {crossing.void_cell: crossing for crossing in crossings}
         pools = _Pools(self._chunks, [crossing.level for crossing in crossings])
-        ponded = defaultdict(set)
-        for level, source, target, void_cell in sorted(crossings, key=lambda each: each[:2]):
-            pools.rise_to(level)
-            if pools.join(source, target):
-                ponded[void_cell].add(source)
+        dams = {}  # for the voids that have been breached, until their last crossing
 
-        for void_cell, trapped in ponded.items():
-            void, rim, beyond = self._trace_void(void_cell)
-            fill = {cell: self.height(cell) for cell in void}
-            upward = sorted(rim, key=lambda cell: (rim[cell], cell))
-            _breach_dams(fill, rim, upward, trapped, outlets=beyond)
-            self._store_fill(fill, min(rim.values()))
+        for level, tied in groupby(crossings, key=lambda each: each.level):
+            tied = list(tied)
+            pools.rise_to(level)
+            links = defaultdict(set)
+            for _, source, target, void_cell in tied:
+                links[void_cell] |= {pools.at(source), pools.at(target)}
+            needed = _needed_voids(links)
+
+            for crossing in tied:
+                _, source, target, void_cell = crossing
+                if void_cell in needed and pools.at(source) != pools.at(target):
+                    if void_cell not in dams:
+                        dams[void_cell] = self._dam_at(void_cell)
+                    lowered = dams[void_cell].breach(source)
+                    self._store_fill(lowered, self.floor(void_cell))
+                    pools.lower(lowered)
+                    pools.rise_to(level)
+                if crossing is last_crossings[void_cell]:
+                    dams.pop(void_cell, None)
+
+    def _dam_at(self, void_cell):
+        void, rim, beyond = self._trace_void(void_cell)
+        upward = sorted(rim, key=lambda cell: (rim[cell], cell))
+        return _Dam({cell: self.height(cell) for cell in void}, rim, upward, outlets=beyond)
 
     def _runs_downhill(self, cell):
         height = self.height(cell)
@@ -295,7 +316,7 @@ class Region:
 
 
 class _Pools:
-    """Finds which measured cells standing water would join, as it rises through the given levels.
+    """Finds which cells standing water would join, as it rises through the given levels.
 
     This visits most of the region, so it numbers the cells, a chunk at a time, and keeps them in
     flat arrays. The first chunk's numbers stand for everywhere outside the region.
@@ -307,14 +328,14 @@ class _Pools:
 
         # A wet cell's parents lead to the lowest number in its pool.
         self._parents = array("i", [_BEYOND]) * CHUNK_SIDE**2
-        levels = sorted(set(levels))
+        self._levels = levels = sorted(set(levels))
         layers = [array("i") for _ in levels]
         for chunk in chunks.values():
             first = len(self._parents)
             self._parents += array("i", [_BEYOND]) * CHUNK_SIDE**2
             for at in compress(range(CHUNK_SIDE**2), chunk.mask):  # the cells that aren't OUTSIDE
                 self._parents[first + at] = _DRY
-                if chunk.mask[at] == MEASURED and chunk.heights[at] <= levels[-1]:
+                if chunk.heights[at] <= levels[-1]:
                     layers[bisect_left(levels, chunk.heights[at])].append(first + at)
         self._dry_layers = dict(zip(levels, layers))
 
@@ -322,16 +343,23 @@ class _Pools:
         """Call this for each of the levels, from the bottom up."""
         parents = self._parents
         for number in self._dry_layers.pop(level, ()):
+            if parents[number] != _DRY:  # It was lowered, so the water has been here already.
+                continue
             parents[number] = pool = number
             for other in self._parents_around(number):
                 if other != _DRY:
                     pool = self._merge(pool, self._pool_of(other))
 
-    def join(self, one, other):
-        """Joins two wet cells' pools, and returns whether they were apart. None is the outside."""
-        one, other = self._pool_of(self._number(one)), self._pool_of(self._number(other))
-        self._merge(one, other)
-        return one != other
+    def lower(self, heights):
+        """Takes cells' new heights, which aren't below the water. The next `rise_to` sees them."""
+        for cell, height in heights.items():
+            if height <= self._levels[-1]:
+                level = self._levels[bisect_left(self._levels, height)]
+                self._dry_layers.setdefault(level, []).append(self._number(cell))
+
+    def at(self, cell):
+        """Returns the number of a wet cell's pool. None is the outside."""
+        return self._pool_of(self._number(cell))
 
     def _merge(self, one, other):
         if other < one:
@@ -373,12 +401,17 @@ def _mean(readings):
     a level valley floor would seem to drain backward, and a fill could dam it."""
     if min(readings) == max(readings):
         return readings[0]
-    return float(sum(Decimal(repr(reading)) for reading in readings) / len(readings))
+    return float(sum(Decimal(repr(reading)) for reading in sorted(readings)) / len(readings))
 
 
 def _neighbors(cell):
     column, row = cell
     return [(column + east, row + north) for east, north in STEPS]
+
+
+def _northward(cell):
+    column, row = cell
+    return row, column
 
 
 def _interpolate(void, rim):
@@ -413,17 +446,51 @@ def _crossings(void_cell, rim, beyond):
     return [_Crossing(height, cell, target, void_cell) for height, cell in low_points]
 
 
-def _breach_dams(fill, rim, upward, trapped, outlets):
-    """Lowers the fill so that each `trapped` rim cell can drain through it, to one of `outlets` or
-    to a rim cell that comes earlier in `upward`, which lists them from the bottom up. Otherwise a
-    void across a valley would leave a pit on its upstream side."""
-    draining = set(outlets)
-    for cell in upward:
-        if draining and cell in trapped:
-            for step in _cheapest_channel(cell, rim[cell], fill, draining):
-                fill[step] = min(fill[step], rim[cell])
-                draining.add(step)
-        draining.add(cell)
+def _needed_voids(links):
+    """`links` has the pools that each void would join if it were breached. Returns a set of voids
+    that joins all that they do, and has none to spare. It does without the last ones if it can."""
+    voids = [void for void, pools in links.items() if len(pools) > 1]
+    if len(voids) <= 1:
+        return set(voids)
+    first, last = voids[:len(voids) // 2], voids[len(voids) // 2:]
+    needed = _needed_voids(_links_after(first, last, links))
+    return needed | _needed_voids(_links_after(needed, first, links))
+
+
+def _links_after(breached, voids, links):
+    """Returns the links of `voids`, once the pools that the `breached` voids join count as one."""
+    parents = {}
+
+    def joined(pool):
+        while (parent := parents.get(pool, pool)) != pool:
+            parents[pool] = parents.get(parent, parent)
+            pool = parents[pool]
+        return pool
+
+    for void in breached:
+        pools = {joined(pool) for pool in links[void]}
+        parents.update(dict.fromkeys(pools, min(pools)))
+    return {void: {joined(pool) for pool in links[void]} for void in voids}
+
+
+class _Dam:
+    """A fill that water has to get through. Otherwise a void across a valley would leave a pit on
+    its upstream side. `upward` lists the rim's cells from the bottom up."""
+
+    def __init__(self, fill, rim, upward, outlets):
+        self._fill, self._rim = fill, rim
+        self._upward, self._draining = iter(upward), set(outlets)
+
+    def breach(self, source):
+        """Lowers the fill so that a rim cell can drain through it, to an outlet or to a rim cell
+        that comes earlier. Call this in upward order. Returns the heights that have changed."""
+        fill, level = self._fill, self._rim[source]
+        self._draining.update(takewhile(lambda cell: cell != source, self._upward))
+        channel = _cheapest_channel(source, level, fill, self._draining)
+        lowered = {cell: level for cell in channel if fill[cell] > level}
+        fill.update(lowered)
+        self._draining.update(channel, [source])
+        return lowered
 
 
 def _cheapest_channel(source, level, fill, draining):
