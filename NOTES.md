@@ -20,7 +20,7 @@
 
 ## Other rules
 - Voids, rims and drainage all count diagonal neighbors.
-- A fill may not be the wall of a pond, real or not. Water that a fill would dam gets a channel through it, which is a notch one cell wide, down to the rim on the pond's side.
+- A fill may not be the wall of a pond, real or not. Water that a fill would dam gets a channel through it, down to the rim on the pond's side. A void that needs no channel isn't lowered at all.
 - Where either of two voids would do for a notch, the one whose rim cell is further west gets it, or else the one further south.
 - Water doesn't count as running downhill from a rim cell that has no lower measured neighbor, as on level ground. Such a cell gets a way through each void that it touches, even if its water could leave otherwise.
 - Water can leave at any edge of the region, even a valley's upstream end or a missing tile, so a fill may still stand across a valley whose water gets out there without rising above the void's rim. Measured ground is never changed, so a void's lowest rim cell can still be a low point.

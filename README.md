@@ -88,7 +88,17 @@ A file that's cut off inside its last number looks whole: -9999 can become a mea
 
     profile: a.asc doesn't end with a line break, so its last height may be cut off
 
-Heights are interpolated between the cells' centres. A void is filled from its rim, across seams, and then shaped so that water still drains through it. A fill is never the wall of a pond, even a real one, so **a path along a bank can show a notch among its filled samples.** The notch is one cell wide, and counts toward the climb and the descent like any other dip.
+Heights are interpolated between the cells' centres. A void is filled from its rim, across seams, and then shaped so that water still drains through it. A fill is never the wall of a pond, even a real one, so **a path along a bank can show a notch among its filled samples.** It counts toward the climb and the descent like any other dip. A short channel is one cell wide. Where one runs fairly straight for about a dozen cells or more, it's a trough with a level floor and sloping banks, up to 18 cells across.
+
+A fill is a guess, so **a line down a stream can still show some false climb.** These figures are for a spacing of 1 m, in a straight valley at any angle to the grid, with 1 m cells, sides of 30%, a floor that falls 2% and a round hole 20 to 100 m across.
+
+| The line | The most that it climbs |
+|-|-|
+| Down the stream, where the fill has a channel | a twentieth of the hole's width, and usually about a hundredth or less. It's a tenth if the stream only clips the hole |
+| Alongside the stream | a tenth of the hole's width |
+| Down the stream, where its water can leave by the region's edge just upstream, so the fill has no channel | a tenth of the hole's width |
+
+A hole that reaches the region's edge can give more, and a sixth of its width has been seen. So can a steeper valley, or a channel that's too short or winding to get a trough.
 
 ## How far it's checked
 **Proved,** of every profile that's cut:
@@ -115,7 +125,8 @@ The proofs start from a request and a noise that have been read, and end before 
 
 **Only tested:**
 - Everything in Python, which includes finding voids and rims, leaving no pits and giving a shared cell one height. test/test_fills.py holds the printed heights and marks to voids and rims that it works out from the tiles, on a thousand small regions whose tiles disagree where they overlap. On 500 more, it hides patches of known ground, and checks that water stands no deeper on the measured cells than it did before.
-- That a fill has no needless notch. On 8,000 small regions, of which half are full of ties between voids, test/test_notches.py checks that each notch is level with a rim cell whose water can't run downhill, or has no way out but that void. On 1,000, it checks that the fills don't depend on how the tiles are cut or ordered.
+- That a fill has no needless notch. On 8,000 small regions, of which half are full of ties between voids, test/test_notches.py checks that each notch is level with a rim cell whose water can't run downhill, or has no way out but that void. On 1,000, it checks that the fills don't depend on how the tiles are cut or ordered. It holds 200 winding valleys with wide channels to the rules on rims, pits and ponds, and checks that no fill is cut lower than some water needs.
+- The false climb down a stream. test/test_streams.py holds 160 valleys to the figures above.
 - That the module says the same after a crash. The tests kill the real one while it's idle, while it loads, and in each batch of a long request, and they move, damage and restore the folder in between.
 - The sandbox. test/test_sandbox.py has the module try to read files outside the folder and change those in it, before and after a crash.
 - Reading the tiles. test/test_reading.py cuts off their ends at every byte, and checks that byte order marks and shorter spellings of nodata change no answer, before or after a crash. It also checks which of 400 tiles are named for an unlikely height. test/test_demtiles.py checks which values are holes, and which damaged words are still numbers.

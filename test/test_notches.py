@@ -1,12 +1,15 @@
 #!/usr/bin/env python3
 """Checks that a fill gets no channel that the water doesn't need."""
+import math
 import random
 import sys
 import unittest
 from itertools import permutations
 
 sys.dont_write_bytecode = True
-from drainage import at_edge, even_fill, runs_downhill, spread, voids
+from drainage import (
+    at_edge, catchment, even_fill, rim_drains, runs_downhill, spread, voids, water_levels,
+)
 from harness import ServiceTest, tile_text
 from test_demtiles import N, cut_tile, filled
 
@@ -54,6 +57,22 @@ def tied_region(seed):
     return ground, filled(cut_tile(ground, west, south, side))
 
 
+def winding_valley(seed):
+    """Returns a bumpy valley, and a survey that missed large patches of it but for a few cells."""
+    rng = random.Random(seed)
+    bend, bumps = rng.uniform(0, 8), rng.choice([0, 3, 30, 100])
+    stream = {x: 14 + bend * math.sin(x / 4 + seed) for x in range(28)}
+    truth = {
+        (x, y): round(30 * abs(y - stream[x])) - 4 * x + rng.randint(0, bumps)
+        for x in range(28) for y in range(28)
+    }
+    patches = [(x, stream[x], rng.uniform(2, 7)) for x in rng.sample(range(4, 24), rng.randint(1, 8))]
+    return truth, truth | {
+        cell: N for cell in truth
+        if any(math.dist(cell, (x, y)) < radius for x, y, radius in patches) and rng.random() < 0.97
+    }
+
+
 def cut_anew(ground, rng):
     """Returns tiles of any sizes that cover just this ground, in any order. They may overlap."""
     tiles, uncovered = [], set(ground)
@@ -81,6 +100,10 @@ def has_another_way(source, void, rim, ground, height_of):
     return rim & wet <= reached
 
 
+def needs_notch(source, void, rim, ground, height_of):
+    return not (runs_downhill(source, ground) and has_another_way(source, void, rim, ground, height_of))
+
+
 class RoughGround(unittest.TestCase):
     def check_notches(self, draw_region):
         notch_count, needless = 0, []
@@ -94,10 +117,7 @@ class RoughGround(unittest.TestCase):
                 notch_count += len(notches)
                 needed = {
                     ground[cell] for cell in rim
-                    if ground[cell] in notches and not (
-                        runs_downhill(cell, ground)
-                        and has_another_way(cell, void, rim, ground, region.height)
-                    )
+                    if ground[cell] in notches and needs_notch(cell, void, rim, ground, region.height)
                 }
                 if notches != needed:
                     needless.append(seed)
@@ -118,6 +138,36 @@ class RoughGround(unittest.TestCase):
                 if any(other.height(cell) != region.height(cell) for cell in ground):
                     changed.append(seed)
         self.assertEqual(changed, [])
+
+
+class Troughs(unittest.TestCase):
+    def test_a_wide_channel_keeps_the_rules_on_rims_pits_ponds_and_notches(self):
+        trough_count = 0
+        for seed in range(200):
+            truth, ground = winding_valley(seed)
+            region = filled(cut_tile(ground, 0, 0, 28))
+            heights = {cell: region.height(cell) for cell in ground}
+            other = filled(*cut_anew(ground, random.Random(seed)))
+            self.assertTrue(all(other.height(cell) == heights[cell] for cell in ground), seed)
+
+            before, after = water_levels(truth, []), water_levels(heights, [])
+            measured = [cell for cell in ground if ground[cell] != N]
+            self.assertTrue(all(after[cell] <= before[cell] for cell in measured), seed)
+
+            for void, rim in voids(ground):
+                levels = {ground[cell] for cell in rim}
+                self.assertTrue(all(min(levels) <= heights[cell] <= max(levels) for cell in void), seed)
+                self.assertEqual(catchment(rim, void, ground, heights.get), void | rim, seed)
+                self.assertTrue(rim_drains(void, rim, ground, heights.get), seed)
+
+                # A bank may be at any height, but nothing is cut below the water that needs it.
+                cut = {heights[cell] for cell in void if heights[cell] < even_fill(cell, ground) - 1e-6}
+                trough_count += not cut <= levels
+                self.assertTrue(not cut or any(
+                    needs_notch(cell, void, rim, ground, heights.get)
+                    for cell in rim if ground[cell] == min(cut)
+                ), seed)
+        self.assertGreater(trough_count, 100)
 
 
 class Ridges(ServiceTest):
