@@ -31,7 +31,8 @@
 - A tile's position is rounded to the millimetre. Its cellsize has to be a whole number of millimetres, and its heights within 1,000 km of zero. Nodata is -9999 unless its header says otherwise.
 - A height is held to the limits of -500 m and 9,000 m before it's rounded, or averaged with another tile's. A tile that may also be cut off gets both warnings.
 - Hidden files and subfolders aren't read. A tile that's a link to a file of yours outside the folder is left out.
-- The ground reaches the outer border of the outermost cells. If any sample has no ground, the whole request is refused.
+- The ground reaches the outer border of the outermost cells, whatever the cellsize. A point that's a millimetre or more outside has none, once it has been rounded. If any sample has no ground, the whole request is refused.
+- Where tiles line up only once they're rounded, the ground reaches as far past each cell's centre as it does in any of them.
 - Endpoints and waypoints are rounded to the millimetre, and must be within 1,000,000 km of zero. A spacing that isn't a whole number of millimetres is refused.
 - Distance is horizontal. Climb and descent count only what the samples show.
 - With `--noise`, a rise or a fall counts if it's at least that large, and then in full, between its lowest and highest samples. It goes on until the ground turns back from its furthest sample by the noise or more. Filled samples and those at waypoints are like any others.

@@ -104,7 +104,8 @@ A hole that reaches the region's edge can give more, and a sixth of its width ha
 **Proved,** of every profile that's cut:
 - It has a sample at each multiple of the spacing from its start, and at each waypoint or endpoint. It has no others, and no distance gets two. A sample on several waypoints has the first one's number. Each leg's length and each position are rounded to the millimetre.
 - Each height is the bilinear mean of those cells around its point that have ground, to the nearest millimetre, and so lies between their lowest and highest. It's marked as filled exactly when the module says that one of them was a void.
-- A point has one height and one mark, whichever line it's on. On a row or column of cell centres, such as a shared edge, they depend on no cell to either side.
+- A point has ground just where a cell does, out to its border. Rounding can put a border a millimetre further from its cell's centre, and a point there that has no ground of its own takes that of a point a millimetre in. Finding the sides on which that happens is only tested, and the proof leaves out a point that's exactly 1,000,000 km from zero.
+- A point has one height and one mark, whichever line it's on. On a row or column of cell centres, such as a shared edge, they depend on no cell to either side, if the cells are larger than 2 mm.
 - Climb minus descent is the last height minus the first, whatever the noise.
 - With a noise of 0, the climb is the sum of all its rises. No other noise gives a larger climb or descent.
 - The climb is the sum of the rises that count, and the descent of the falls, as [Survey noise](#survey-noise) describes them. To make up for wiggles at the profile's ends, one of the two may be larger than that, by less than twice the noise.
@@ -128,6 +129,7 @@ The proofs start from a request and a noise that have been read, and end before 
 - That a fill has no needless notch. On 8,000 small regions, of which half are full of ties between voids, test/test_notches.py checks that each notch is level with a rim cell whose water can't run downhill, or has no way out but that void. On 1,000, it checks that the fills don't depend on how the tiles are cut or ordered. It holds 200 winding valleys with wide channels to the rules on rims, pits and ponds, and checks that no fill is cut lower than some water needs.
 - The false climb down a stream. test/test_streams.py holds 160 valleys to the figures above.
 - That the module says the same after a crash. The tests kill the real one while it's idle, while it loads, and in each batch of a long request, and they move, damage and restore the folder in between.
+- That a point on any outer border has ground, and one that's a millimetre outside has none. test/test_borders.py tries every border and corner of 100 grids.
 - The sandbox. test/test_sandbox.py has the module try to read files outside the folder and change those in it, before and after a crash.
 - Reading the tiles. test/test_reading.py cuts off their ends at every byte, and checks that byte order marks and shorter spellings of nodata change no answer, before or after a crash. It also checks which of 400 tiles are named for an unlikely height. test/test_demtiles.py checks which values are holes, and which damaged words are still numbers.
 - That a trail of two waypoints matches the plain request. The same code cuts both, and test/test_trails.py compares them. It also holds a thousand random trails, and one of 100,000 waypoints, to a plain model.

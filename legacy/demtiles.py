@@ -40,8 +40,8 @@ STEPS = [(east, north) for east in (-1, 0, 1) for north in (-1, 0, 1) if east or
 MIN_STRETCH, FLOOR_REACH, MAX_BANK_WIDTH = 12, 1, 8
 
 # x and y are the centre of the south-west cell. The heights are in the file's order, which starts
-# at the north-west, and have NaN for nodata.
-Tile = namedtuple("Tile", "x y cell_size side heights")
+# at the north-west, and have NaN for nodata. The overhang is for the west, east, south and north.
+Tile = namedtuple("Tile", "x y cell_size side heights overhang")
 
 # Water at `level` that may have to go through void_cell's void, from a rim cell to the target. That
 # is another rim cell, or None for anywhere outside the region.
@@ -92,14 +92,16 @@ def parse_tile(data):
     if not 0.5 < exact_size <= MAX_COORDINATE or abs(exact_size - round(exact_size)) > 1e-4:
         raise TileError("its cellsize isn't a whole number of millimetres")
     cell_size = round(exact_size)
-    x, y = _centre(header, "x", cell_size), _centre(header, "y", cell_size)
+    exact_x, exact_y = _centre(header, "x", cell_size), _centre(header, "y", cell_size)
+    x, y = _round_down_halves(exact_x), _round_down_halves(exact_y)
+    overhang = _overhang(exact_x, cell_size) + _overhang(exact_y, cell_size)
 
     if len(words) - start != side * side:
         os.abort()  # This is the module's known crash. Callers have to survive it.
 
     nodata = _number(nodata_word)
     heights = array("d", [_height(word, nodata, nodata_word) for word in words[start:]])
-    return Tile(x, y, cell_size, int(side), heights)
+    return Tile(x, y, cell_size, int(side), heights, overhang)
 
 
 def _number(word):
@@ -124,9 +126,22 @@ def _centre(header, axis, cell_size):
         position = _field(header, axis + "llcorner") * 1000 + cell_size / 2
     if not abs(position) <= MAX_COORDINATE:
         raise TileError("its position is off the map")
+    return position
+
+
+def _round_down_halves(position):
     # Tiles that line up have to round the same way. Real positions fall on half millimetres, where
     # float error would decide, so this turns just above, at a point that no short decimal is near.
     return math.ceil(position - 0.5 - 1 / 3000)
+
+
+def _overhang(centre, cell_size):
+    """Says, of a cell's lower and upper borders, whether a point on it may round to more than half
+    a cell from its rounded centre."""
+    rounded = _round_down_halves(centre)
+    lowest = _round_down_halves(centre - cell_size / 2)
+    highest = -_round_down_halves(-centre - cell_size / 2)
+    return rounded - lowest > cell_size / 2, highest - rounded > cell_size / 2
 
 
 def _height(word, nodata, nodata_word):

@@ -29,6 +29,14 @@ test "the ground reaches the outer border of the cells, and no further" {
   expect ground(100, each(-106, -84)) is none
 }
 
+test "an overhang has the ground of the border beside it, and no other point changes" {
+  wider = Grid { ..grid, overhang: Overhang { east: true, south: true } }
+  x = each(93..=118)
+  y = each(-108..=-83)
+  expected = ground(if x == 116 { 115 } else { x }, if y == -106 { -105 } else { y })
+  expect wider.ground_near(Point { x, y }, square()) == expected
+}
+
 type Small = Int where -1000 <= it <= 1000
 
 test "a plane is reproduced exactly" (x: Small, y: Small, east_slope: Small, north_slope: Small) {

@@ -1,5 +1,5 @@
 // Cuts a profile: the ground at each sample of a request, with the total climb and descent.
-import ./grid { Grid, Ground, Height, Index, Terrain, far_cells_dont_matter }
+import ./grid { Grid, Ground, Height, Index, Terrain, only_near_cells_matter }
 import ./request { Request }
 import ./route { Station }
 import ./totals { Totals, are_totals, net_rise, total_rise }
@@ -38,22 +38,22 @@ pub type CutError = too_many_samples(i128) | no_ground(Point)
 // Returns each cell that counts toward the samples at these stations, once.
 fn cells_for(stations: [Station], grid: Grid) -> List<Index> {
   claim every station in stations {
-    every cell in grid.cells_around(station.point) { result.has(cell) }
+    every cell in grid.cells_near(station.point) { result.has(cell) }
   }
 
   var cells = Set<Index>()
   for index, station in stations {
     invariant every earlier in stations[..index] {
-      every cell in grid.cells_around(earlier.point) { cells.has(cell) }
+      every cell in grid.cells_near(earlier.point) { cells.has(cell) }
     }
 
-    shares = grid.shares(station.point)
+    needed = grid.cells_needed(station.point)
     spec before = cells
-    for at, share in shares {
-      invariant every cell in before { cells.has(cell) }
-      invariant every done in shares[..at] { cells.has(done.cell) }
+    for at, cell in needed {
+      invariant every kept in before { cells.has(kept) }
+      invariant every done in needed[..at] { cells.has(done) }
 
-      cells.add(share.cell)
+      cells.add(cell)
     }
   }
 
@@ -88,7 +88,7 @@ pub fn cut<E>(
     every terrain: Terrain {
       if was_fetched_from(terrain) {
         every sample in result.samples {
-          grid.is_ground_at(sample.station.point, terrain, sample.ground)
+          grid.is_ground_near(sample.station.point, terrain, sample.ground)
         }
       }
     }
@@ -101,7 +101,7 @@ pub fn cut<E>(
       or every terrain: Terrain {
         if was_fetched_from(terrain) {
           any station in request.route.stations(request.spacing) {
-            not grid.has_ground(station.point, terrain)
+            not grid.has_ground_near(station.point, terrain)
           }
         }
       }
@@ -117,9 +117,7 @@ pub fn cut<E>(
     invariant every terrain: Terrain {
       if was_fetched_from(terrain) {
         every at in index..min(index.round_up(batch_size), stations.size) {
-          every cell in grid.cells_around(stations[at].point) {
-            cells.get(cell) == terrain.get(cell)
-          }
+          every cell in grid.cells_near(stations[at].point) { cells.get(cell) == terrain.get(cell) }
         }
       }
     }
@@ -128,7 +126,7 @@ pub fn cut<E>(
     invariant every terrain: Terrain {
       if was_fetched_from(terrain) {
         every sample in samples {
-          grid.is_ground_at(sample.station.point, terrain, sample.ground)
+          grid.is_ground_near(sample.station.point, terrain, sample.ground)
         }
       }
     }
@@ -142,21 +140,22 @@ pub fn cut<E>(
     // Without this step, the next takes a long search.
     prove every terrain: Terrain {
       if was_fetched_from(terrain) {
-        every cell in grid.cells_around(point) { cells.get(cell) == terrain.get(cell) }
+        every cell in grid.cells_near(point) { cells.get(cell) == terrain.get(cell) }
       }
     }
 
     prove every terrain: Terrain {
       if was_fetched_from(terrain) {
-        grid.has_ground(point, terrain) == grid.has_ground(point, cells) and every ground: Ground {
-          grid.is_ground_at(point, terrain, ground) == grid.is_ground_at(point, cells, ground)
-        }
+        grid.has_ground_near(point, terrain) == grid.has_ground_near(point, cells)
+          and every ground: Ground {
+            grid.is_ground_near(point, terrain, ground) == grid.is_ground_near(point, cells, ground)
+          }
       }
     } by {
-      far_cells_dont_matter(grid, point, cells, terrain)
+      only_near_cells_matter(grid, point, cells, terrain)
     }
 
-    ground = grid.ground_at(point, cells) else fail CutError.no_ground(point)
+    ground = grid.ground_near(point, cells) else fail CutError.no_ground(point)
     samples.push(Sample { station, ground })
   }
 

@@ -4,7 +4,7 @@ import grants
 import reopen
 import system
 import tasks
-import ./grid { Grid, Ground, Height, Index, Terrain }
+import ./grid { Grid, Ground, Height, Index, Overhang, Terrain }
 import ./tiles { Cell, FileName, TileFile, TileSet, Tiles, Unavailable }
 import ./units { Point, metres }
 
@@ -52,6 +52,16 @@ fn commonest_grid(files: [TileFile]) -> Grid? {
   counts.entry_list().min_by(entry => -entry.value)?.key
 }
 
+// Tiles that line up may still differ by part of a millimetre, and each one's borders have ground.
+fn widest_overhang(files: [TileFile]) -> Overhang {
+  Overhang {
+    west: files.any(file => file.grid.overhang.west),
+    east: files.any(file => file.grid.overhang.east),
+    south: files.any(file => file.grid.overhang.south),
+    north: files.any(file => file.grid.overhang.north),
+  }
+}
+
 fn readable_tiles(folder: grants.Readable) -> List<TileFile> {
   var files = List<TileFile>()
   for name in despite_crashes(() => Tiles.list_names(folder)) {
@@ -78,12 +88,12 @@ fn load_all(tiles: TileSet) {
 // A tile that can't be used is reported and left out. A reload reads just the tiles chosen here.
 pub fn Region.load(folder: grants.Readable) -> Region {
   readable = readable_tiles(folder)
-  grid = commonest_grid(readable)
+  aligned = commonest_grid(readable)
     else fail Unavailable { reason: "the folder has no usable .asc tiles" }
 
   var files = List<TileFile>()
   for file in readable {
-    if alignment(file.grid) == grid {
+    if alignment(file.grid) == aligned {
       if not file.ends_in_white_space { warn_may_be_cut(file.name) }
       if file.unlikely_height is some(height) { warn_may_be_hole(file.name, height) }
       files.push(file)
@@ -92,6 +102,7 @@ pub fn Region.load(folder: grants.Readable) -> Region {
     }
   }
 
+  grid = Grid { ..aligned, overhang: widest_overhang(files) }
   tiles = reopen.after_crash(() => TileSet.open(folder, grid, files))
   despite_crashes(() => load_all(tiles))
   Region { grid, tile_count: files.size, tiles }

@@ -5,7 +5,7 @@ import os
 import threading
 
 import demtiles
-from stet import Cell, Grid, Point, TileFile, Unavailable
+from stet import Cell, Grid, Overhang, Point, TileFile, Unavailable
 
 # Nearly all of the Earth's land is within these heights, in metres.
 LOWEST_LIKELY, HIGHEST_LIKELY = -500, 9000
@@ -24,7 +24,7 @@ def inspect(folder, name):
         tile = demtiles.parse_tile(data)
     except demtiles.TileError as error:
         raise Unavailable(str(error)) from None
-    grid = Grid(Point(tile.x, tile.y), tile.cell_size)
+    grid = Grid(Point(tile.x, tile.y), tile.cell_size, Overhang(*tile.overhang))
     unlikely = (each for each in tile.heights if each < LOWEST_LIKELY or each > HIGHEST_LIKELY)
     return TileFile(name, _digest(data), grid, data[-1:].isspace(), next(unlikely, None))
 
