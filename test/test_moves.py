@@ -2,6 +2,7 @@
 """Moves folders under the built program, and then crashes the real Python module."""
 import contextlib
 import os
+import random
 import shutil
 import sys
 import unittest
@@ -25,9 +26,9 @@ class Moves(ServiceTest):
         self.write("east.asc", tile_text(20, 0, 21, rough))
         self.enterContext(contextlib.chdir(self.top))
 
-    def start_in_job(self, folder="tiles"):
+    def start_in_job(self):
         with contextlib.chdir("job"):
-            self.service = Service(self.program, folder)
+            self.service = Service(self.program, "tiles")
         self.addCleanup(self.service.close)
         self.expected = self.service.ask(REQUEST)
         self.assertIn(" filled", self.expected)
@@ -65,6 +66,60 @@ class Moves(ServiceTest):
         self.assertRegex(self.service.ask(REQUEST), MAY_HAVE_MOVED)
         os.rename("renamed", home)
         self.assertEqual(self.service.ask(REQUEST), self.expected)
+
+    def test_after_any_moves_the_answer_is_the_same_or_the_refusal_is_true(self):
+        # One tile's name isn't UTF-8, and it's a link to a file in the folder.
+        os.rename("job/tiles/east.asc", "job/tiles/east")
+        os.symlink("east", b"job/tiles/\xe9ast.asc")
+        shutil.copytree("job/tiles", "backup", symlinks=True)
+        self.rig_module("")
+        home = os.path.dirname(self.program)
+        self.start_in_job()
+
+        rng, job, is_damaged, is_home = random.Random(1), "job", False, True
+        answer = self.expected
+        for turn in range(150):
+            tiles, place = f"{job}/tiles", f"{self.top}/place_{turn}"
+            step = rng.choice(["move", "link", "link to copy", "restore", "damage", "job", "program"])
+            if not is_home:
+                os.rename("program", home)
+                is_home = True
+            elif step == "program":
+                os.rename(home, "program")
+                is_home = False
+            elif step == "job":
+                renamed = f"job_{turn}" if job == "job" else "job"
+                os.rename(job, renamed)
+                job = renamed
+            elif step == "restore" or not os.path.lexists(tiles):
+                if os.path.lexists(tiles):
+                    os.rename(tiles, place)
+                shutil.copytree("backup", tiles, symlinks=True)
+                is_damaged = False
+            elif step == "damage":
+                with open(f"{tiles}/west.asc", "a") as file:
+                    file.write(" ")
+                is_damaged = True
+            elif step == "link to copy":
+                shutil.copytree(tiles, place, symlinks=True)
+                (os.remove if os.path.islink(tiles) else shutil.rmtree)(tiles)
+                os.symlink(place, tiles)
+            else:
+                os.rename(tiles, place)
+                if step == "link":
+                    os.symlink(place, tiles)
+
+            # A module that has failed to load is sometimes left running, and has to cope too.
+            if self.service.module_pids() and (answer == self.expected or not is_home or turn % 2):
+                self.service.kill_module()
+            answer = self.service.ask(REQUEST)
+            with self.subTest(turn=turn, step=step):
+                if not is_home or not os.path.exists(f"{job}/tiles"):
+                    self.assertRegex(answer, MAY_HAVE_MOVED)
+                elif is_damaged:
+                    self.assertRegex(answer, "^error: can't load 'west.asc': it has changed")
+                else:
+                    self.assertEqual(answer, self.expected)
 
 
 if __name__ == "__main__":
