@@ -6,7 +6,7 @@
 3. Samples fall at exactly the spacing that I asked for, plus the two endpoints and any waypoints between them, and no distance gets two. The spacing never restarts or drifts at a waypoint, and no waypoint is skipped.
 4. A point on a seam has one height, whichever tile I come from.
 5. Total climb minus total descent is the last height minus the first, with or without `--noise`.
-6. After a crash, I get the answers that I would have got without it, and never different ones.
+6. After a crash, I get the answers that I would have got without it, and never different ones. Where that would take more access, I'm told that a folder may have moved, and putting it back restores the answers.
 7. A height is marked as filled exactly when a filled cell went into it.
 8. A byte order mark, or a shorter spelling of nodata as README.md describes, changes no answer, before or after a crash.
 9. A possible height that isn't the nodata value is never taken for a hole.
@@ -17,6 +17,7 @@
 14. `--noise` changes only those two totals. Samples, marks, grades, lowest, highest, steep stretches and refusals don't depend on it.
 15. Without `--noise`, or with `--noise 0`, every rise and fall from one sample to the next counts.
 16. The same ground gives the same heights, however its tiles are named or cut.
+17. The module can read none of my files but those in the tiles' folder, where that was at the start.
 
 ## Other rules
 - Voids, rims and drainage all count diagonal neighbors.

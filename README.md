@@ -29,6 +29,10 @@ A request may have up to 1,000,000 samples, which take a second or two. A region
 
 The module has no time limit, so if it hangs, the command waits forever. Killing the module's process counts as a crash, and the call is tried again.
 
+After a crash, the tiles are reloaded through the path that you gave. So you get the same answers if you move their folder and leave a link, point a link at an identical copy, or rename the working folder while FOLDER is a relative path. The sandbox isn't widened for that: the command reads each tile that the module can't, and passes it on only if it's unchanged.
+
+**If that path no longer leads to the folder, or the program's own folder has moved, requests after a crash are refused.** The error says that a folder may have moved. Put it back, which restores the answers, or restart. A link won't do in place of the program's own folder.
+
 ## Trails
 `trail SPACING LIMIT X1 Y1 X2 Y2 …` follows two or more waypoints. LIMIT is the steepest grade that you accept, in percent, from 0 to 1000 with at most one decimal.
 
@@ -120,7 +124,7 @@ A hole that reaches the region's edge can give more, and a sixth of its width ha
 
 **Proved,** of refusals: once a request has been read, it's only refused if it has too many samples, a sample has no ground, or the module doesn't deliver its cells.
 
-The proofs start from a request and a noise that have been read, and end before the answer is turned into text. They don't cover the Python module, so nothing about how voids are filled is proved. They trust its cells, once rounded to the millimetre, and suppose that it always says the same of a cell. Given that, a crash part-way through a request can't change a height. That the answers come back after a crash is only tested, and [REVIEWS.md](REVIEWS.md) has a case where they don't.
+The proofs start from a request and a noise that have been read, and end before the answer is turned into text. They don't cover the Python module, so nothing about how voids are filled is proved. They trust its cells, once rounded to the millimetre, and suppose that it always says the same of a cell. Given that, a crash part-way through a request can't change a height. That the answers come back after a crash is only tested.
 
 **Checked on every call** to the module: each height is finite and within 1,000 km of zero, a cell is marked as filled exactly where the module's mask has a void, and a filled cell isn't below the lowest rim height that the module reports for it. An answer that fails counts as a crash. The mask and the rim height are the module's own word, so this wouldn't catch a module that's wrong about those too, or one that wrongly says a cell has no ground. A reload checks each file's SHA-256 against the one from the start.
 
@@ -128,9 +132,9 @@ The proofs start from a request and a noise that have been read, and end before 
 - Everything in Python, which includes finding voids and rims, leaving no pits and giving a shared cell one height. test/test_fills.py holds the printed heights and marks to voids and rims that it works out from the tiles, on a thousand small regions whose tiles disagree where they overlap. On 500 more, it hides patches of known ground, and checks that water stands no deeper on the measured cells than it did before.
 - That a fill has no needless notch. On 8,000 small regions, of which half are full of ties between voids, test/test_notches.py checks that each notch is level with a rim cell whose water can't run downhill, or has no way out but that void. On 1,000, it checks that the fills don't depend on how the tiles are cut or ordered. It holds 200 winding valleys with wide channels to the rules on rims, pits and ponds, and checks that no fill is cut lower than some water needs.
 - The false climb down a stream. test/test_streams.py holds 160 valleys to the figures above.
-- That the module says the same after a crash. The tests kill the real one while it's idle, while it loads, and in each batch of a long request, and they move, damage and restore the folder in between.
+- That the module says the same after a crash. The tests kill the real one while it's idle, while it loads, and in each batch of a long request, and they move, damage and restore the folder in between. test/test_moves.py also links it, and renames the working folder and the program's.
 - That a point on any outer border has ground, and one that's a millimetre outside has none. test/test_borders.py tries every border and corner of 100 grids.
-- The sandbox. test/test_sandbox.py has the module try to read files outside the folder and change those in it, before and after a crash.
+- The sandbox. test/test_sandbox.py has the module try to read files outside the folder and change those in it, before and after a crash, and try to read a folder that has moved.
 - Reading the tiles. test/test_reading.py cuts off their ends at every byte, and checks that byte order marks and shorter spellings of nodata change no answer, before or after a crash. It also checks which of 400 tiles are named for an unlikely height. test/test_demtiles.py checks which values are holes, and which damaged words are still numbers.
 - That a trail of two waypoints matches the plain request. The same code cuts both, and test/test_trails.py compares them. It also holds a thousand random trails, and one of 100,000 waypoints, to a plain model.
 - That `--noise` changes only the two totals. test/test_noise.py compares 3,000 random requests with and without it, and holds their totals to a plain model.

@@ -1,22 +1,35 @@
 // Chooses the tiles that make up the region, has the Python module load them, and asks it for
 // cells.
+import codec
 import grants
 import reopen
+import sha256
 import system
 import tasks
 import ./grid { Grid, Ground, Height, Index, Overhang, Terrain }
-import ./tiles { Cell, FileName, TileFile, TileSet, Tiles, Unavailable }
+import ./tiles { Cell, FileName, NotLoaded, Reread, TileFile, TileSet, Tiles, Unavailable }
 import ./units { Point, metres }
 
 // A crash may be bad luck, and so may a second one during the reload. A third is taken as final.
 const max_attempts = 3
 
-pub type Region { pub readonly grid: Grid, pub readonly tile_count: Size, tiles: TileSet }
+pub type Region {
+  pub readonly grid: Grid,
+  pub readonly files: List<TileFile>,
+  folder: grants.Readable,
+  tiles: TileSet,
+}
 
 // Makes a call to the module again if it crashes, or gives an answer that breaks the port's claims.
 fn despite_crashes<R: Copy + Owned>(call: concurrent fn() -> R fails Unavailable) -> R {
   for _ in 0..max_attempts {
     return tasks.isolated(call) catch tasks.StopReport(_) { continue }
+  }
+
+  // The module is always started from where the program first was.
+  tasks.isolated(() => Tiles.ping()) catch tasks.StopReport(_) {
+    advice = "A folder may have moved, such as the program's own. Put it back, or restart"
+    fail Unavailable { reason: "the Python module can't be started. {advice}" }
   }
 
   fail Unavailable { reason: "the Python module crashed {max_attempts} times in a row" }
@@ -76,8 +89,16 @@ fn readable_tiles(folder: grants.Readable) -> List<TileFile> {
   files
 }
 
-fn load_all(tiles: TileSet) {
-  match tiles.load() {
+// The module's sandbox only allows the place that the folder's path led to at the start. This
+// program's own limits follow the path, so it can pass on a tile that's now elsewhere. The module
+// gets only bytes that it has already seen.
+fn reread(folder: grants.Readable, file: TileFile) -> Reread {
+  bytes = folder.read(system.decode_file_name(file.name)) catch _ { return :unreadable }
+  if codec.hex(sha256.sha256(bytes)) == file.digest { :same(bytes) } else { :changed }
+}
+
+fn Region.load_tiles(self) {
+  match @tiles.load(at => reread(@folder, @files[at])) {
     :ok => {}
     :failed(problem) => fail problem
     // `despite_crashes` takes this as a crash, and tries again.
@@ -86,7 +107,7 @@ fn load_all(tiles: TileSet) {
 }
 
 // A tile that can't be used is reported and left out. A reload reads just the tiles chosen here.
-pub fn Region.load(folder: grants.Readable) -> Region {
+pub fn Region.load(take folder: grants.Readable) -> Region {
   readable = readable_tiles(folder)
   aligned = commonest_grid(readable)
     else fail Unavailable { reason: "the folder has no usable .asc tiles" }
@@ -104,8 +125,16 @@ pub fn Region.load(folder: grants.Readable) -> Region {
 
   grid = Grid { ..aligned, overhang: widest_overhang(files) }
   tiles = reopen.after_crash(() => TileSet.open(folder, grid, files))
-  despite_crashes(() => load_all(tiles))
-  Region { grid, tile_count: files.size, tiles }
+  region = Region { grid, files, folder, tiles }
+  despite_crashes(() => region.load_tiles())
+  region
+}
+
+fn Region.cells(self, indexes: [Index]) -> List<Cell?> {
+  @tiles.cells(indexes) catch NotLoaded(_) {
+    @load_tiles()
+    @tiles.cells(indexes) catch NotLoaded(_) { panic("the Python module has crashed again") }
+  }
 }
 
 fn ground_of(cell: Cell) -> Ground {
@@ -141,7 +170,7 @@ pub spec fn matches_module(found: Terrain, indexes: [Index]) -> Bool {
 pub fn Region.look_up(self, indexes: [Index]) -> Terrain {
   claim if succeeds { matches_module(result, indexes) }
 
-  cells = despite_crashes(() => @tiles.cells(indexes))
+  cells = despite_crashes(() => @cells(indexes))
   prove cells.size == indexes.size
 
   var grounds = Terrain()

@@ -5,10 +5,14 @@ import os
 import threading
 
 import demtiles
-from stet import Cell, Grid, Overhang, Point, TileFile, Unavailable
+from stet import Cell, Grid, NotLoaded, Overhang, Point, Reread, TileFile, Unavailable
 
 # Nearly all of the Earth's land is within these heights, in metres.
 LOWEST_LIKELY, HIGHEST_LIKELY = -500, 9000
+
+
+def ping():
+    pass
 
 
 def list_names(folder):
@@ -33,56 +37,58 @@ class TileSet:
     def __init__(self, folder, grid, files):
         self._folder, self._grid, self._files = folder, grid, files
         self._region = None
-        self._has_tried = False
         self._lock = threading.Lock()
 
     @staticmethod
     def open(folder, grid, files):
         return TileSet(folder, grid, files)
 
-    def load(self):
+    def load(self, reread):
         with self._lock:
-            if self._region is not None:
-                return
-            # The sandbox is tied to the folder that was there when this process began, so only a new
-            # process can read one that has replaced it. Our caller takes this exit as a crash.
-            if self._has_tried and _is_denied(self._folder):
-                os._exit(1)
-            self._has_tried = True
-            self._region = self._read_region()
+            if self._region is None:
+                self._region = self._read_region(reread)
 
     def cells(self, indexes):
-        self.load()
+        if self._region is None:
+            raise NotLoaded()
         return [_describe(self._region, (index.column, index.row)) for index in indexes]
 
-    def _read_region(self):
+    def _read_region(self, reread):
         # This first pass reports a changed file in seconds, and not after minutes of parsing.
-        for file in self._files:
-            self._read_unchanged(file)
+        for at in range(len(self._files)):
+            self._read_unchanged(at, reread)
 
         region = demtiles.Region(self._grid.origin.x, self._grid.origin.y, self._grid.cell_size)
-        for file in self._files:
-            region.add(demtiles.parse_tile(self._read_unchanged(file)))
+        for at in range(len(self._files)):
+            region.add(demtiles.parse_tile(self._read_unchanged(at, reread)))
         region.fill_voids()
         return region
 
-    def _read_unchanged(self, file):
+    def _read_unchanged(self, at, reread):
+        file = self._files[at]
+        reason = "it has changed since the start. Put it back, or restart"
         try:
             data = demtiles.read_file(self._folder, os.fsdecode(file.name))
-            if _digest(data) != file.digest:
-                raise demtiles.TileError("it has changed since the start. Put it back, or restart")
+            if _digest(data) == file.digest:
+                return data
         except demtiles.TileError as error:
-            name = file.name.decode(errors="replace")
-            raise Unavailable(f"can't load {name!r}: {error}") from None
-        return data
+            match reread(at):
+                case Reread.same(data):
+                    return data
+                case Reread.unreadable:
+                    reason = str(error)
+                    if not _can_list(self._folder):
+                        reason += ". A folder may have moved. Put it back, or restart"
+        name = file.name.decode(errors="replace")
+        raise Unavailable(f"can't load {name!r}: {reason}")
 
 
-def _is_denied(folder):
+def _can_list(folder):
     try:
         os.listdir(folder)
-    except OSError as error:
-        return isinstance(error, PermissionError)
-    return False
+    except OSError:
+        return False
+    return True
 
 
 def _digest(data):

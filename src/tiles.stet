@@ -1,4 +1,5 @@
 // The way in to the old Python module, legacy/demtiles.py. tiles.py answers the port.
+import glue
 import grants
 import ./grid { Grid, Height, Index }
 import ./units
@@ -25,10 +26,18 @@ pub data Cell {
 
 pub data Unavailable { reason: Text }
 
+pub data NotLoaded {}
+
+// What's at a tile's path now. Its bytes are only given if they match its digest.
+pub type Reread = same(List<u8>) | changed | unreadable
+
 // The joined and filled tiles, which stay in the module's memory.
 pub foreign type TileSet
 
 pub port Tiles {
+  // Does nothing, so it only fails if the module can't be started.
+  ping() readonly
+
   list_names(folder: grants.Readable) readonly -> List<FileName> fails Unavailable
 
   // Reads a whole tile without keeping it, so a malformed one crashes the module here, where the
@@ -39,14 +48,16 @@ pub port Tiles {
     }
 
   // This only notes what to load. A crash in the call that makes a handle can't be caught, so the
-  // minutes of work are left to whichever of `load` and `cells` comes first.
+  // minutes of work are left to `load`.
   TileSet.open(folder: grants.Readable, grid: Grid, files: [TileFile]) -> TileSet
 
-  // Fails if a file no longer matches its digest, since the answers would then differ.
-  TileSet.load(self) readonly within forever -> ok | failed(Unavailable)
+  // Fails if a file no longer matches its digest, since the answers would then differ. It calls
+  // `reread` with the position in `files` of each one that the module can't read itself.
+  TileSet.load(self, reread: fn(Int) -> Reread fails glue.Stopped) readonly within forever
+    -> ok | failed(Unavailable)
 
   // Gives none for a cell that's in no tile, or in a void that has no rim.
-  TileSet.cells(self, indexes: [Index]) readonly -> List<Cell?> fails Unavailable
+  TileSet.cells(self, indexes: [Index]) readonly -> List<Cell?> fails NotLoaded
     guarded claim if succeeds { result.size == indexes.size }
     guarded claim if succeeds {
       every cell in result {

@@ -73,6 +73,21 @@ class Sandbox(ServiceTest):
         outcomes = [f"allowed: {each}" for each in allowed] + [f"denied: {each}" for each in denied]
         self.assertEqual(re.findall("(?:allowed|denied): .*", service.log()), outcomes * 2)
 
+    def test_the_module_gets_the_tiles_of_a_moved_folder_and_no_access_to_it(self):
+        moved = f"{self.parent}/moved"
+        denied = [read(f"{moved}/a.asc"), read(f"{moved}/private"), f"os.listdir({moved!r})"]
+        self.rig_module(f"\nATTEMPTS = {denied!r} * os.path.exists({moved!r})\n{MAKE_ATTEMPTS}")
+        service = self.start()
+        first = service.ask("0 0 1 1 1")
+
+        os.rename(self.folder, moved)
+        os.symlink(moved, self.folder)
+        self.write("private", "a secret")
+        service.kill_module()
+        self.assertEqual(service.ask("0 0 1 1 1"), first)
+        outcomes = re.findall("(?:allowed|denied): .*", service.log())
+        self.assertEqual(outcomes, [f"denied: {each}" for each in denied])
+
     def test_a_tile_that_links_out_of_the_folder_is_left_out(self):
         os.symlink(self.secret_in(self.parent), f"{self.folder}/b.asc")
         service = self.start()
