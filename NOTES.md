@@ -1,5 +1,8 @@
 # Notes
 
+## Open question
+**Should a rim cell that has no lower measured neighbor, and touches two voids, get a way through just one?** For now it gets one through each. Rule 10 covers only water that runs downhill over measured ground, so such a cell is treated like level ground, whose notches stay. In test/test_notches.py's `TIE`, raising the pond's 15 to 50 leaves such a cell at 20 m, and the ridge beside it is notched although the other fill is lower.
+
 ## Rules that must always hold
 1. A filled cell is never lower than the lowest measured cell on its void's rim. This stands over SPEC.md's opening, "never sits below any neighbor", so a fill may be lower than some of its neighbors.
 2. Filling never creates a pit, either in the void or beside it, and never deepens one that the survey has. This is a rule of its own, which the first doesn't imply.

@@ -188,6 +188,11 @@ class Ridges(ServiceTest):
         ])
         self.assertEqual(heights, [50, 39.749, 50])
 
+    def test_a_ridge_beside_level_ground_has_a_notch(self):
+        bank = [[50] * 5] * 2
+        heights = self.heights_along("12 11 12 13 1", [*bank, [20, 20, N, 10, 9], *bank])
+        self.assertEqual(heights, [50, 20, 50])
+
     def bank_of_pond(self, north_rim):
         return self.heights_along("13 11 13 15 1", [
             [50, 50, 50, 50, 50, 50, 50],
