@@ -102,13 +102,13 @@ A fill is a guess, so **a line down a stream can still show some false climb.** 
 | Alongside the stream | a tenth of the hole's width |
 | Down the stream, where its water can leave by the region's edge just upstream, so the fill has no channel | a tenth of the hole's width |
 
-A hole that reaches the region's edge can give more, and a sixth of its width has been seen. So can a steeper valley, or a channel that's too short or winding to get a trough.
+There can be more in a steeper valley, along a channel that's too short or winding to get a trough, or where the hole reaches the region's edge. At an edge, a sixth of the hole's width has been seen.
 
 ## How far it's checked
 **Proved,** of every profile that's cut:
 - It has a sample at each multiple of the spacing from its start, and at each waypoint or endpoint. It has no others, and no distance gets two. A sample on several waypoints has the first one's number. Each leg's length and each position are rounded to the millimetre.
 - Each height is the bilinear mean of those cells around its point that have ground, to the nearest millimetre, and so lies between their lowest and highest. It's marked as filled exactly when the module says that one of them was a void.
-- A point has ground just where a cell does, out to its border. Rounding can put a border a millimetre further from its cell's centre, and a point there that has no ground of its own takes that of a point a millimetre in. Finding the sides on which that happens is only tested, and the proof leaves out a point that's exactly 1,000,000 km from zero.
+- A point has ground just where a cell does, out to its border. Rounding can put a border a millimetre further from its cell's centre, and a point there that has no ground of its own takes the height and mark of a point a millimetre in. Finding the sides on which that happens is only tested, and the proof leaves out a point that's exactly 1,000,000 km from zero.
 - A point has one height and one mark, whichever line it's on. On a row or column of cell centres, such as a shared edge, they depend on no cell to either side, if the cells are larger than 2 mm.
 - Climb minus descent is the last height minus the first, whatever the noise.
 - With a noise of 0, the climb is the sum of all its rises. No other noise gives a larger climb or descent.
