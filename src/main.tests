@@ -629,3 +629,114 @@ test "--help shows --noise" with scenarios {
     expect run_command("--help").stdout.contains("--noise METRES")
   })
 }
+
+test "a shared cell gets the mean of the tiles that measured it" with scenarios {
+  input = """
+    20 0 20 20 10
+    10 15 20 15 5
+
+    30 15 20.0004 15 5
+    """
+  expected = """
+         distance            x            y       height
+            0.000       20.000        0.000      108.000
+           10.000       20.000       10.000      107.000
+           20.000       20.000       20.000      110.500
+    climb 3.500 descent 1.000
+         distance            x            y       height
+            0.000       10.000       15.000      104.000
+            5.000       15.000       15.000      106.375
+           10.000       20.000       15.000      108.750
+    climb 4.750 descent 0.000
+         distance            x            y       height
+            0.000       30.000       15.000      112.000
+            5.000       25.000       15.000      110.375
+           10.000       20.000       15.000      108.750
+    climb 0.000 descent 3.250
+    """
+  check_answers("testdata/shared", input, expected)
+}
+
+test "tiles that touch are joined, and hidden files and subfolders aren't read" with scenarios {
+  input = """
+    -5 0 35 0 10
+    15 15 15 15 1
+    0 30 30 30 10
+    """
+  expected = """
+         distance            x            y       height
+            0.000       -5.000        0.000       10.000
+           10.000        5.000        0.000       10.000
+           20.000       15.000        0.000       15.000
+           30.000       25.000        0.000       20.000
+           40.000       35.000        0.000       20.000
+    climb 10.000 descent 0.000
+         distance            x            y       height
+            0.000       15.000       15.000       20.000
+    climb 0.000 descent 0.000
+    error: there's no elevation data at 20.000 30.000
+    """
+  check_answers("testdata/touching", input, expected, exit_code: 1)
+}
+
+test "the region's grid is the one that most tiles are on" with scenarios {
+  input = """
+    0 0 30 0 15
+    """
+  expected = """
+         distance            x            y       height
+            0.000        0.000        0.000       10.000
+           15.000       15.000        0.000       11.000
+           30.000       30.000        0.000       12.000
+    climb 2.000 descent 0.000
+    """
+  warning = "profile: left out a.asc: its cells don't line up with the other tiles'"
+  with_tool(() => {
+    expect run_command("testdata/stray", input: input)
+      == CommandResult { stdout: "{expected}\n", stderr: "{warning}\n{ready}" }
+  })
+}
+
+test "the sea is filled as land, and a void with no rim has no ground" with scenarios {
+  input = """
+    0 0 30 0 10
+    100 0 110 0 10
+    """
+  expected = """
+         distance            x            y       height
+            0.000        0.000        0.000       31.000
+           10.000       10.000        0.000       30.000
+           20.000       20.000        0.000       30.000 filled
+           30.000       30.000        0.000       30.000 filled
+    climb 0.000 descent 1.000
+    error: there's no elevation data at 100.000 0.000
+    """
+  check_answers("testdata/sea", input, expected, exit_code: 1)
+}
+
+test "with --noise, the wiggles at a profile's two ends are taken together" with scenarios {
+  input = """
+    0 0 20 0 10
+    0 10 10 10 10
+    0 20 40 20 10
+    """
+  expected = """
+         distance            x            y       height
+            0.000        0.000        0.000      100.000
+           10.000       10.000        0.000      103.000
+           20.000       20.000        0.000      102.600
+    climb 3.000 descent 0.400
+         distance            x            y       height
+            0.000        0.000       10.000      100.000
+           10.000       10.000       10.000      100.400
+    climb 0.400 descent 0.000
+         distance            x            y       height
+            0.000        0.000       20.000      100.000
+           10.000       10.000       20.000       99.700
+           20.000       20.000       20.000      105.000
+           30.000       30.000       20.000      102.000
+           40.000       40.000       20.000      102.300
+    climb 5.300 descent 3.000
+    """
+  check_answers("--noise 1 testdata/ends", input, expected)
+}

@@ -214,6 +214,10 @@ class Ridges(ServiceTest):
         self.assertEqual(self.heights_along("13 11 13 14 1", TIE), [50, 41.819, 50, 16.966])
         self.assertEqual(self.heights_along("13 14 13 11 1", TIE[::-1]), [50, 41.819, 50, 16.966])
 
+    def test_a_rim_cell_with_no_lower_neighbor_gets_a_way_through_each_void(self):
+        no_pond = [[50 if height == 15 else height for height in row] for row in TIE]
+        self.assertEqual(self.heights_along("13 11 13 14 1", no_pond), [50, 20, 50, 16.966])
+
     def test_the_tiles_names_dont_decide_a_tie(self):
         corners = [(10, 61), (13, 61), (10, 64), (13, 64)]
         for names in permutations("abcd"):

@@ -64,6 +64,19 @@ class CutOff(ServiceTest):
         warnings = may_be_cut("a.asc") + may_be_hole("a.asc", "-999.000")
         self.assertEqual(service.log(), warnings + ready(1))
 
+    def test_a_tile_that_lacks_a_row_is_left_out_as_having_crashed_the_module(self):
+        self.write("a.asc", header(2, -9999) + "10 10\n10 10\n")
+        self.write("b.asc", header(2, -9999).replace("xllcenter 0", "xllcenter 20") + "12 12\n")
+        service = self.start()
+        self.assertEqual(service.ask("0 0 30 0 10"), "error: there's no elevation data at 20.000 0.000\n")
+        self.assertEqual(service.ask("0 0 10 0 10"), HEADING + (
+            "        0.000        0.000        0.000       10.000\n"
+            "       10.000       10.000        0.000       10.000\n"
+            "climb 0.000 descent 0.000\n"
+        ))
+        self.assertEqual(service.finish(), 1)
+        self.assertIn("left out b.asc: the Python module crashed 3 times in a row", service.log())
+
     def test_wherever_a_tile_is_cut_it_is_whole_or_named_once(self):
         rng, expected = random.Random(1), []
         for number in range(20):

@@ -82,6 +82,18 @@ class Streams(ServiceTest):
             self.assertEqual([float(sample["height"]) for sample in samples], expected)
             self.assertEqual([sample["filled"] for sample in samples], [False, False])
 
+    def test_a_trough_has_a_level_floor(self):
+        def height_at(x, y):
+            return NODATA if math.hypot(x, y) <= 10 else valley(x, y)
+
+        self.write("a.asc", tile_text(-15, -15, 31, height_at))
+        answer = self.start("--json").ask_json("-12 0 12 0 6")
+        self.assertEqual(
+            [(float(sample["height"]), sample["filled"]) for sample in answer["samples"]],
+            [(100.24, False), (100.22, True), (100.22, True), (100.22, True), (99.76, False)],
+        )
+        self.assertEqual((float(answer["climb"]), float(answer["descent"])), (0, 0.48))
+
 
 if __name__ == "__main__":
     unittest.main()

@@ -1,0 +1,8 @@
+ncols 2
+nrows 2
+xllcenter 5.000
+yllcenter 0.000
+cellsize 10.000
+NODATA_value -9999
+90.000 90.000
+90.000 90.000
