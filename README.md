@@ -1,5 +1,5 @@
 # Elevation tile profile cutter
-Cuts ground profiles along lines and trails across a folder of elevation tiles. An old Python module, legacy/demtiles.py, reads the tiles and fills their voids. This command keeps it loaded between requests, in a sandbox, and reloads it if it crashes. The module can read the tiles' folder, its own code and the system's programs and libraries, such as all of /usr. It can't read your other files, or change any.
+Cuts ground profiles along lines and trails across a folder of elevation tiles. An old Python module, legacy/demtiles, reads the tiles and fills their voids. This command keeps it loaded between requests, in a sandbox, and reloads it if it crashes. The module can read the tiles' folder, its own code and the system's programs and libraries, such as all of /usr. It can't read your other files, or change any.
 
 ## Running it
 Build it with `stet build`, which needs Python 3.11 or later and a C compiler. Keep tmp/main.foreign beside the program.

@@ -1,1 +1,1 @@
-# files: legacy/demtiles.py
+# files: legacy/demtiles

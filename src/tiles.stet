@@ -1,4 +1,4 @@
-// The way in to the old Python module, legacy/demtiles.py. tiles.py answers the port.
+// The way in to the old Python module, legacy/demtiles. tiles.py answers the port.
 import glue
 import grants
 import ./grid { Grid, Height, Index }

@@ -95,11 +95,11 @@ class ServiceTest(unittest.TestCase):
         self.program = os.environ["PROGRAM"]
 
     def rig_module(self, code):
-        """From now on, runs a copy of the build that has `code` added to the end of demtiles.py."""
+        """From now on, runs a copy of the build that has `code` at the end of demtiles/__init__.py."""
         copy = os.path.abspath(self.enterContext(tempfile.TemporaryDirectory(dir=".")))
         program = shutil.copy(self.program, copy)
         shutil.copytree(f"{self.program}.foreign", f"{program}.foreign", symlinks=True)
-        [module] = glob.glob(f"{glob.escape(copy)}/**/demtiles.py", recursive=True)
+        [module] = glob.glob(f"{glob.escape(copy)}/**/demtiles/__init__.py", recursive=True)
         shutil.rmtree(f"{os.path.dirname(module)}/__pycache__", ignore_errors=True)
         with open(module, "a") as file:
             file.write(code)

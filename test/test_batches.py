@@ -14,6 +14,8 @@ BATCH_CELLS = [(4, 2), (10, 5), (18, 9), (26, 13), (32, 16), (40, 20)]
 # When the loaded module is asked for a cell that has a gate, it waits there. A gate is a named pipe,
 # so the test knows just when the module has reached it, and nothing depends on timing.
 WAIT_AT_GATES = """
+import os
+
 def _fill_and_wait_at_gates(self, fill_voids=Region.fill_voids):
     def height(cell):
         gate = os.path.join(FOLDER, ".gate_%d_%d" % cell)

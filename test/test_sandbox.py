@@ -62,7 +62,7 @@ class Sandbox(ServiceTest):
             f"open({self.folder + '/new.asc'!r}, 'w')",
             f"os.remove({tile!r})",
         ]
-        self.rig_module(f"\nATTEMPTS = {allowed + denied!r}\n{MAKE_ATTEMPTS}")
+        self.rig_module(f"import os\nATTEMPTS = {allowed + denied!r}\n{MAKE_ATTEMPTS}")
 
         # The process that replaces a crashed one has to be held just as tightly.
         service = self.start()
@@ -76,7 +76,7 @@ class Sandbox(ServiceTest):
     def test_the_module_gets_the_tiles_of_a_moved_folder_and_no_access_to_it(self):
         moved = f"{self.parent}/moved"
         denied = [read(f"{moved}/a.asc"), read(f"{moved}/private"), f"os.listdir({moved!r})"]
-        self.rig_module(f"\nATTEMPTS = {denied!r} * os.path.exists({moved!r})\n{MAKE_ATTEMPTS}")
+        self.rig_module(f"import os\nATTEMPTS = {denied!r} * os.path.exists({moved!r})\n{MAKE_ATTEMPTS}")
         service = self.start()
         first = service.ask("0 0 1 1 1")
 

@@ -1,0 +1,11 @@
+"""Reads a region's elevation tiles, holds them in memory and fills their voids.
+
+Heights are in metres, and positions are in whole millimetres.
+A cell is a (column, row) pair on the grid that all the tiles lie on, with rows counted northward.
+A void is a group of nodata cells that touch, and its rim is the measured cells that touch it. Both
+include diagonals, and ignore the tiles' edges.
+
+Beware: a tile that has too few or too many heights aborts the whole process.
+"""
+from .parsing import TileError, list_tiles, parse_tile, read_file
+from .region import MEASURED, OUTSIDE, VOID, Region
