@@ -61,7 +61,7 @@ class TileSet:
         region = demtiles.Region(self._grid.origin.x, self._grid.origin.y, self._grid.cell_size)
         for at in range(len(self._files)):
             region.add(demtiles.parse_tile(self._read_unchanged(at, reread)))
-        region.fill_voids()
+        demtiles.fill_voids(region)
         return region
 
     def _read_unchanged(self, at, reread):

@@ -16,18 +16,16 @@ BATCH_CELLS = [(4, 2), (10, 5), (18, 9), (26, 13), (32, 16), (40, 20)]
 WAIT_AT_GATES = """
 import os
 
-def _fill_and_wait_at_gates(self, fill_voids=Region.fill_voids):
+def fill_voids(region, fill=fill_voids):
     def height(cell):
         gate = os.path.join(FOLDER, ".gate_%d_%d" % cell)
         if os.path.exists(gate):
             with open(gate) as pipe:
                 pipe.read()
-        return Region.height(self, cell)
+        return Region.height(region, cell)
 
-    fill_voids(self)
-    self.height = height
-
-Region.fill_voids = _fill_and_wait_at_gates
+    fill(region)
+    region.height = height
 """
 
 

@@ -13,7 +13,7 @@ from itertools import product
 sys.dont_write_bytecode = True
 sys.path.insert(0, os.path.join(os.path.dirname(os.path.abspath(__file__)), "..", "legacy"))
 
-from demtiles import MEASURED, OUTSIDE, VOID, Region, TileError, parse_tile
+from demtiles import MEASURED, OUTSIDE, VOID, Region, TileError, fill_voids, parse_tile
 from drainage import catchment, rim_drains, voids
 
 N = -9999
@@ -45,7 +45,7 @@ def region_of(*tiles):
 
 def filled(*tiles):
     region = region_of(*tiles)
-    region.fill_voids()
+    fill_voids(region)
     return region
 
 

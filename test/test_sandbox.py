@@ -13,7 +13,7 @@ TILE = tile_text(0, 0, 2, lambda x, y: 7)
 
 # Each time that the module loads the region, it makes each of ATTEMPTS, and says how it went.
 MAKE_ATTEMPTS = """
-def _attempt_and_fill(self, fill_voids=Region.fill_voids):
+def fill_voids(region, fill=fill_voids):
     for attempt in ATTEMPTS:
         try:
             eval(attempt)
@@ -21,9 +21,7 @@ def _attempt_and_fill(self, fill_voids=Region.fill_voids):
         except PermissionError:
             outcome = "denied"
         os.write(2, f"{outcome}: {attempt}\\n".encode())
-    fill_voids(self)
-
-Region.fill_voids = _attempt_and_fill
+    fill(region)
 """
 
 
