@@ -10,7 +10,7 @@ fn square() -> Map<Index, Ground> {
   ])
 }
 
-fn ground(x: Coordinate, y: Coordinate) -> Ground? { grid.ground_at(Point { x, y }, square()) }
+fn ground(x: Coordinate, y: Coordinate) -> Ground? { grid.interpolate(Point { x, y }, square()) }
 
 test "a cell's centre has that cell's height" {
   expect ground(100, -90) == Ground { height: -200, is_filled: false }
@@ -34,7 +34,7 @@ test "an overhang has the ground of the border beside it, and no other point cha
   x = each(93..=118)
   y = each(-108..=-83)
   expected = ground(if x == 116 { 115 } else { x }, if y == -106 { -105 } else { y })
-  expect wider.ground_near(Point { x, y }, square()) == expected
+  expect wider.ground_at(Point { x, y }, square()) == expected
 }
 
 type Small = Int where -1000 <= it <= 1000
@@ -46,10 +46,10 @@ test "a plane is reproduced exactly" (x: Small, y: Small, east_slope: Small, nor
     (share.cell, Ground { height, is_filled: false })
   })
 
-  expect grid.ground_at(point, cells)?.height == x * east_slope + y * north_slope
+  expect grid.interpolate(point, cells)?.height == x * east_slope + y * north_slope
 }
 
 test "level ground stays level on any grid" (any_grid: Grid, point: Point, level: Ground) {
   cells = Map.of(any_grid.shares(point), share => (share.cell, level))
-  expect any_grid.ground_at(point, cells) == level
+  expect any_grid.interpolate(point, cells) == level
 }

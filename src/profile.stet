@@ -1,5 +1,5 @@
 // Cuts a profile: the ground at each sample of a request, with the total climb and descent.
-import ./grid { Grid, Ground, Height, Index, Terrain, only_near_cells_matter }
+import ./grid { Grid, Ground, Height, Index, Terrain, no_other_cells_matter }
 import ./request { Request }
 import ./route { Station }
 import ./totals { Totals, are_totals, net_rise, total_rise }
@@ -38,13 +38,13 @@ pub type CutError = too_many_samples(i128) | no_ground(Point)
 // Returns each cell that counts toward the samples at these stations, once.
 fn cells_for(stations: [Station], grid: Grid) -> List<Index> {
   claim every station in stations {
-    every cell in grid.cells_near(station.point) { result.has(cell) }
+    every cell in grid.cells_that_matter(station.point) { result.has(cell) }
   }
 
   var cells = Set<Index>()
   for index, station in stations {
     invariant every earlier in stations[..index] {
-      every cell in grid.cells_near(earlier.point) { cells.has(cell) }
+      every cell in grid.cells_that_matter(earlier.point) { cells.has(cell) }
     }
 
     needed = grid.cells_needed(station.point)
@@ -88,7 +88,7 @@ pub fn cut<E>(
     every terrain: Terrain {
       if was_fetched_from(terrain) {
         every sample in result.samples {
-          grid.is_ground_near(sample.station.point, terrain, sample.ground)
+          grid.is_ground_at(sample.station.point, terrain, sample.ground)
         }
       }
     }
@@ -101,7 +101,7 @@ pub fn cut<E>(
       or every terrain: Terrain {
         if was_fetched_from(terrain) {
           any station in request.route.stations(request.spacing) {
-            not grid.has_ground_near(station.point, terrain)
+            not grid.has_ground(station.point, terrain)
           }
         }
       }
@@ -117,7 +117,9 @@ pub fn cut<E>(
     invariant every terrain: Terrain {
       if was_fetched_from(terrain) {
         every at in index..min(index.round_up(batch_size), stations.size) {
-          every cell in grid.cells_near(stations[at].point) { cells.get(cell) == terrain.get(cell) }
+          every cell in grid.cells_that_matter(stations[at].point) {
+            cells.get(cell) == terrain.get(cell)
+          }
         }
       }
     }
@@ -126,7 +128,7 @@ pub fn cut<E>(
     invariant every terrain: Terrain {
       if was_fetched_from(terrain) {
         every sample in samples {
-          grid.is_ground_near(sample.station.point, terrain, sample.ground)
+          grid.is_ground_at(sample.station.point, terrain, sample.ground)
         }
       }
     }
@@ -140,22 +142,21 @@ pub fn cut<E>(
     // Without this step, the next takes a long search.
     prove every terrain: Terrain {
       if was_fetched_from(terrain) {
-        every cell in grid.cells_near(point) { cells.get(cell) == terrain.get(cell) }
+        every cell in grid.cells_that_matter(point) { cells.get(cell) == terrain.get(cell) }
       }
     }
 
     prove every terrain: Terrain {
       if was_fetched_from(terrain) {
-        grid.has_ground_near(point, terrain) == grid.has_ground_near(point, cells)
-          and every ground: Ground {
-            grid.is_ground_near(point, terrain, ground) == grid.is_ground_near(point, cells, ground)
-          }
+        grid.has_ground(point, terrain) == grid.has_ground(point, cells) and every ground: Ground {
+          grid.is_ground_at(point, terrain, ground) == grid.is_ground_at(point, cells, ground)
+        }
       }
     } by {
-      only_near_cells_matter(grid, point, cells, terrain)
+      no_other_cells_matter(grid, point, cells, terrain)
     }
 
-    ground = grid.ground_near(point, cells) else fail CutError.no_ground(point)
+    ground = grid.ground_at(point, cells) else fail CutError.no_ground(point)
     samples.push(Sample { station, ground })
   }
 
