@@ -93,10 +93,73 @@ pub proof fn ground_ends_at_the_border(grid: Grid, point: Point, terrain: Terrai
   prove grid.rows().stand_ins(point.y).has(footing.y)
 }
 
+// A point has one height and one mark, so it can't matter which line or batch it's sampled in.
+pub proof fn a_point_has_one_ground(
+  grid: Grid,
+  point: Point,
+  terrain: Terrain,
+  a: Ground,
+  b: Ground,
+) {
+  require grid.is_ground_at(point, terrain, a) and grid.is_ground_at(point, terrain, b)
+  claim a == b
+
+  a_point_has_one_interpolation(grid, grid.footing(point, terrain), terrain, a, b)
+}
+
+// Two tiles that agree on a column or a row give the same ground all along it, whatever else they
+// hold.
+pub proof fn a_seam_has_one_ground(
+  grid: Grid,
+  point: Point,
+  seam: Int,
+  one: Terrain,
+  other: Terrain,
+) {
+  require grid.cell_size > 2 and grid.is_on_agreed_seam(point, seam, one, other)
+  claim grid.has_ground(point, one) == grid.has_ground(point, other)
+  claim every a: Ground, b: Ground {
+    if grid.is_ground_at(point, one, a) and grid.is_ground_at(point, other, b) { a == b }
+  }
+
+  prove every stand_in in grid.stand_ins(point) {
+    grid.is_on_agreed_seam(stand_in, seam, one, other)
+      and grid.is_in_a_cell(stand_in, one) == grid.is_in_a_cell(stand_in, other)
+  } by {
+    stand_ins_keep_to_a_seam(grid, point, seam, stand_in)
+    a_seam_has_one_interpolation(grid, stand_in, seam, one, other)
+  }
+
+  prove grid.footing(point, one) == grid.footing(point, other)
+
+  a_seam_has_one_interpolation(grid, grid.footing(point, one), seam, one, other)
+}
+
 // A point on such a seam has its stand-ins there too, unless a cell is so small that its overhang
 // reaches the next one's centre.
-pub proof fn stand_ins_keep_to_a_seam(grid: Grid, point: Point, seam: Int, stand_in: Point) {
+proof fn stand_ins_keep_to_a_seam(grid: Grid, point: Point, seam: Int, stand_in: Point) {
   require grid.cell_size > 2 and grid.stand_ins(point).has(stand_in)
   claim if point.x == grid.origin.x + seam * grid.cell_size { stand_in.x == point.x }
   claim if point.y == grid.origin.y + seam * grid.cell_size { stand_in.y == point.y }
+}
+
+// Sampling digs no pit and raises no bump between the cells.
+pub proof fn ground_stays_between_its_cells(
+  grid: Grid,
+  point: Point,
+  terrain: Terrain,
+  ground: Ground,
+  low: Int,
+  high: Int,
+) {
+  spec footing = grid.footing(point, terrain)
+
+  require grid.is_ground_at(point, terrain, ground)
+  require every cell in grid.cells_around(footing) {
+    if terrain.get(cell) is some(near) { low <= near.height <= high }
+  }
+
+  claim low <= ground.height <= high
+
+  weighted_heights_are_between(grid, grid.cells_around(footing), footing, terrain, low, high)
 }

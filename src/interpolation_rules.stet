@@ -75,8 +75,7 @@ proof fn interpolation_ignores_far_cells(grid: Grid, point: Point, one: Terrain,
   }
 }
 
-// A point has one height and one mark, so it can't matter which line or batch it's sampled in.
-pub proof fn a_point_has_one_interpolation(
+proof fn a_point_has_one_interpolation(
   grid: Grid,
   point: Point,
   terrain: Terrain,
@@ -87,8 +86,22 @@ pub proof fn a_point_has_one_interpolation(
   claim a == b
 }
 
-// Two tiles that agree on a column or a row give the same ground all along it, whatever else they
-// hold.
+// Says that the point is on the column or the row numbered `seam`, and that the two terrains agree
+// all along it.
+spec fn Grid.is_on_agreed_seam(
+  self,
+  point: Point,
+  seam: Int,
+  one: Terrain,
+  other: Terrain,
+) -> Bool {
+  (point.x == @origin.x + seam * @cell_size
+      and every cell: Index { cell.column != seam or one.get(cell) == other.get(cell) })
+    or (point.y == @origin.y + seam * @cell_size
+      and every cell: Index { cell.row != seam or one.get(cell) == other.get(cell) })
+}
+
+// Unlike `a_seam_has_one_ground`, this holds however small the cells are.
 pub proof fn a_seam_has_one_interpolation(
   grid: Grid,
   point: Point,
@@ -96,10 +109,7 @@ pub proof fn a_seam_has_one_interpolation(
   one: Terrain,
   other: Terrain,
 ) {
-  require (point.x == grid.origin.x + seam * grid.cell_size
-      and every cell: Index { cell.column != seam or one.get(cell) == other.get(cell) })
-    or (point.y == grid.origin.y + seam * grid.cell_size
-      and every cell: Index { cell.row != seam or one.get(cell) == other.get(cell) })
+  require grid.is_on_agreed_seam(point, seam, one, other)
   claim grid.is_in_a_cell(point, one) == grid.is_in_a_cell(point, other)
   claim every a: Ground, b: Ground {
     if grid.is_interpolation(point, one, a) and grid.is_interpolation(point, other, b) { a == b }
@@ -111,25 +121,6 @@ pub proof fn a_seam_has_one_interpolation(
   } by {
     a_point_has_one_interpolation(grid, point, one, a, b)
   }
-}
-
-// Sampling digs no pit and raises no bump between the cells.
-pub proof fn interpolation_stays_between_its_cells(
-  grid: Grid,
-  point: Point,
-  terrain: Terrain,
-  ground: Ground,
-  low: Int,
-  high: Int,
-) {
-  require grid.is_interpolation(point, terrain, ground)
-  require every cell in grid.cells_around(point) {
-    if terrain.get(cell) is some(near) { low <= near.height <= high }
-  }
-
-  claim low <= ground.height <= high
-
-  weighted_heights_are_between(grid, grid.cells_around(point), point, terrain, low, high)
 }
 
 proof fn weighted_heights_are_between(
