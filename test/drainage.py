@@ -4,7 +4,7 @@ A cell is a (column, row) pair, and `ground` maps each cell to its height or NOD
 """
 import math
 
-from harness import NODATA
+from surveys import NODATA
 
 
 def around(cells, ground):

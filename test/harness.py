@@ -11,21 +11,8 @@ import time
 import unittest
 from decimal import Decimal
 
-NODATA = -9999
-
-
-def tile_text(west, south, side, height_at):
-    """Returns a tile of 1 m cells whose centres are at whole metres."""
-    rows = [
-        " ".join(str(height_at(x, y)) for x in range(west, west + side))
-        for y in reversed(range(south, south + side))
-    ]
-    header = f"ncols {side}\nnrows {side}\nxllcenter {west}\nyllcenter {south}\ncellsize 1\n"
-    return header + "\n".join(rows) + "\n"
-
-
-def rough(x, y):
-    return NODATA if (x * x + 3 * y) % 7 < 3 else (x * 37 + y * y * 11) % 101 / 7
+HEADING = "     distance            x            y       height\n"
+MILLIMETRE = Decimal("0.001")
 
 
 def children(pid):

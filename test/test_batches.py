@@ -5,7 +5,8 @@ import sys
 import unittest
 
 sys.dont_write_bytecode = True
-from harness import ServiceTest, rough, tile_text
+from harness import ServiceTest
+from surveys import rough, tile_text
 
 # This has 22,362 samples, which take six batches. Each of these cells is in a different one.
 REQUEST = "0 0 40 20 0.002"

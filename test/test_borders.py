@@ -7,10 +7,7 @@ from decimal import Decimal
 from itertools import product
 
 sys.dont_write_bytecode = True
-from harness import ServiceTest
-
-HEADING = "     distance            x            y       height\n"
-MILLIMETRE = Decimal("0.001")
+from harness import HEADING, MILLIMETRE, ServiceTest
 
 
 class Borders(ServiceTest):

@@ -9,7 +9,8 @@ import time
 import unittest
 
 sys.dont_write_bytecode = True
-from harness import NODATA, ServiceTest, rough, tile_text
+from harness import ServiceTest
+from surveys import NODATA, rough, tile_text
 
 REQUESTS = ["0 0 40 20 0.7", "20 0 20 20 1", "40 3 0 17.5 2.5", "0 0 50 0 1"]
 

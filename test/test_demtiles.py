@@ -1,7 +1,6 @@
 #!/usr/bin/env python3
 """Tests the old Python module by itself."""
 import math
-import os
 import random
 import re
 import sys
@@ -11,19 +10,12 @@ from fractions import Fraction
 from itertools import product
 
 sys.dont_write_bytecode = True
-sys.path.insert(0, os.path.join(os.path.dirname(os.path.abspath(__file__)), "..", "legacy"))
-
-from demtiles import MEASURED, OUTSIDE, VOID, Region, TileError, fill_voids, parse_tile
+from regions import filled, region_of  # This comes first, since it puts demtiles on the path.
+from demtiles import MEASURED, OUTSIDE, VOID, TileError, parse_tile
 from drainage import catchment, rim_drains, voids
+from surveys import NODATA, cut_tile, tile_of_rows, tile_text
 
-N = -9999
 GOOD = "ncols 2\nnrows 2\nxllcorner 10\nyllcorner -20\ncellsize 2\n1 2\n3 -9999\n"
-
-
-def tile(west, south, rows):
-    """Makes a tile of 1 m cells. The rows start at the north."""
-    header = f"ncols {len(rows)} nrows {len(rows)} xllcenter {west} yllcenter {south} cellsize 1 "
-    return parse_tile((header + " ".join(str(height) for row in rows for height in row)).encode())
 
 
 def reading_of(word, nodata):
@@ -36,25 +28,6 @@ def reading_of(word, nodata):
     return "hole" if math.isnan(height) else height
 
 
-def region_of(*tiles):
-    region = Region(0, 0, 1000)
-    for each in tiles:
-        region.add(each)
-    return region
-
-
-def filled(*tiles):
-    region = region_of(*tiles)
-    fill_voids(region)
-    return region
-
-
-def cut_tile(ground, west, south, side):
-    """Makes a tile from part of `ground`, which maps each cell to its height or N."""
-    rows = reversed(range(south, south + side))
-    return tile(west, south, [[ground[c, r] for c in range(west, west + side)] for r in rows])
-
-
 def random_regions():
     """Yields rough ground with many voids, and the region that's filled from its 3 or 4 tiles."""
     for seed in range(1500):
@@ -64,7 +37,7 @@ def random_regions():
         offsets = [-3, -3 + side - rng.randint(0, 1)]  # The tiles share an edge, or just touch.
         corners = [(x, y) for x in offsets for y in offsets][:rng.randint(3, 4)]
         ground = {
-            (x + c, y + r): N if rng.random() < void_share else rng.choice(levels)
+            (x + c, y + r): NODATA if rng.random() < void_share else rng.choice(levels)
             for x, y in corners for c in range(side) for r in range(side)
         }
         yield seed, ground, filled(*[cut_tile(ground, x, y, side) for x, y in corners])
@@ -173,26 +146,26 @@ class Reading(unittest.TestCase):
 class Joining(unittest.TestCase):
     def test_each_cell_lands_in_its_place_across_chunks(self):
         columns, rows = range(-70, 80), range(-3, 147)
-        region = region_of(tile(-70, -3, [[1000 * r + c for c in columns] for r in rows[::-1]]))
+        region = region_of(tile_text(-70, -3, 150, lambda c, r: 1000 * r + c))
         self.assertTrue(all(region.height((c, r)) == 1000 * r + c for c in columns for r in rows))
         for cell in [(-71, 0), (80, 0), (0, -4), (0, 147), (10**9, 0)]:
             self.assertEqual(region.mask(cell), OUTSIDE)
 
     def test_a_shared_edge_has_one_height_in_either_order(self):
-        west = tile(0, 0, [[0, 0, 0, 10], [0, 0, 0, N], [0, 0, 0, 7], [0, 0, 0, N]])
-        east = tile(3, 0, [[20, 0, 0, 0], [5, 0, 0, 0], [N, 0, 0, 0], [N, 0, 0, 0]])
+        west = tile_of_rows(0, 0, [[0, 0, 0, edge] for edge in [10, NODATA, 7, NODATA]])
+        east = tile_of_rows(3, 0, [[edge, 0, 0, 0] for edge in [20, 5, NODATA, NODATA]])
         for region in [region_of(west, east), region_of(east, west)]:
             self.assertEqual([region.height((3, row)) for row in [3, 2, 1]], [15, 5, 7])
             self.assertEqual([region.mask((3, row)) for row in range(4)], [VOID] + [MEASURED] * 3)
 
     def test_a_corner_of_four_tiles_is_their_mean(self):
         corners = [(0, 0, 1), (1, 0, 2), (0, 1, 3), (1, 1, 10)]
-        region = region_of(*[tile(x, y, [[height] * 2] * 2) for x, y, height in corners])
+        region = region_of(*[tile_of_rows(x, y, [[height] * 2] * 2) for x, y, height in corners])
         self.assertEqual(region.height((1, 1)), 4)
 
     def test_a_tile_off_the_grid_is_refused(self):
         with self.assertRaisesRegex(TileError, "grid"):
-            region_of(tile(0.5, 0, [[1]]))
+            region_of(tile_of_rows(0.5, 0, [[1]]))
 
 
 class Filling(unittest.TestCase):
@@ -210,20 +183,20 @@ class Filling(unittest.TestCase):
     def test_measured_ground_is_left_alone(self):
         for seed, ground, region in random_regions():
             for cell, height in ground.items():
-                if height != N:
+                if height != NODATA:
                     self.assertEqual((region.height(cell), region.floor(cell)), (height, None), seed)
 
     def test_a_slope_continues_through_a_void_across_a_seam(self):
         for east, north in [(3, 0), (0, -2), (1, 1), (-5, 2)]:
             slope = {(c, r): east * c + north * r for c in range(17) for r in range(9)}
-            ground = slope | {(c, r): N for c in range(4, 13) for r in range(2, 7)}
+            ground = slope | {(c, r): NODATA for c in range(4, 13) for r in range(2, 7)}
             region = filled(cut_tile(ground, 0, 0, 9), cut_tile(ground, 8, 0, 9))
             for cell, height in slope.items():
                 self.assertAlmostEqual(region.height(cell), height)
 
     def test_an_empty_tile_is_filled_only_if_it_touches_measured_ground(self):
-        empty = [[N, N], [N, N]]
-        region = filled(tile(0, 0, [[4, 4], [4, 4]]), tile(2, 0, empty), tile(9, 9, empty))
+        touching, apart = [tile_text(*corner, 2, lambda x, y: NODATA) for corner in [(2, 0), (9, 9)]]
+        region = filled(tile_text(0, 0, 2, lambda x, y: 4), touching, apart)
         self.assertEqual(region.height((3, 1)), 4)
         self.assertTrue(math.isnan(region.height((9, 9))))
 
@@ -243,7 +216,7 @@ class Draining(unittest.TestCase):
     def test_a_void_across_a_valley_doesnt_dam_it(self):
         for fall in [0, 0.1]:
             ground = {(c, r): 10 * abs(r - 4) - fall * c for c in range(9) for r in range(9)}
-            ground |= {(c, r): N for c in range(2, 7) for r in range(2, 7)}
+            ground |= {(c, r): NODATA for c in range(2, 7) for r in range(2, 7)}
             region = filled(cut_tile(ground, 0, 0, 9))
             self.assertIn((0, 4), catchment([(8, 4)], ground.keys(), ground, region.height))
 
@@ -254,7 +227,7 @@ class Draining(unittest.TestCase):
             ground |= {(c, r): 1 for c, r in ground if max(abs(c - 8), abs(r - 8)) == 7}
             ground |= {(c, r): border for c, r in ground if max(abs(c - 8), abs(r - 8)) == 8}
             ground |= {(8, 4): 14, (8, 12): 14}
-            ground |= {(c, r): N for c in range(6, 11) for r in range(6, 11)}
+            ground |= {(c, r): NODATA for c in range(6, 11) for r in range(6, 11)}
             region = filled(cut_tile(ground, 0, 0, 17))
             self.assertGreater(min(region.height((c, 8)) for c in range(6, 11)), 23)
 

@@ -13,7 +13,8 @@ from fractions import Fraction
 
 sys.dont_write_bytecode = True
 from drainage import around, catchment, rim_drains, voids, water_levels
-from harness import NODATA, ServiceTest, tile_text
+from harness import ServiceTest
+from surveys import NODATA, cut_tile, tile_text
 
 ISLANDS = 500
 PITCH = 21  # This leaves a gap between islands, and puts some across the module's chunks.
@@ -103,8 +104,7 @@ class Fills(ServiceTest):
         for island, tiles in enumerate(islands):
             for number, tile in enumerate(tiles):
                 (west, south), (east, _) = min(tile), max(tile)
-                text = tile_text(west, south, east - west + 1, lambda *cell: tile[cell])
-                self.write(f"{island}_{number}.asc", text)
+                self.write(f"{island}_{number}.asc", cut_tile(tile, west, south, east - west + 1))
         return self.start("--json")
 
     def read_cells(self, service, ground):

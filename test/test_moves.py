@@ -8,7 +8,8 @@ import sys
 import unittest
 
 sys.dont_write_bytecode = True
-from harness import Service, ServiceTest, rough, tile_text
+from harness import Service, ServiceTest
+from surveys import rough, tile_text
 
 REQUEST = "0 0 40 20 0.7"
 MAY_HAVE_MOVED = r"\Aerror: .*A folder may have moved.* Put it back, or restart\n\Z"

@@ -7,7 +7,8 @@ import unittest
 from decimal import Decimal
 
 sys.dont_write_bytecode = True
-from harness import NODATA, ServiceTest, rough, tile_text
+from harness import ServiceTest
+from surveys import NODATA, rough, tile_text
 
 
 def counted(heights, noise):

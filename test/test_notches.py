@@ -10,19 +10,20 @@ sys.dont_write_bytecode = True
 from drainage import (
     at_edge, catchment, even_fill, rim_drains, runs_downhill, spread, voids, water_levels,
 )
-from harness import ServiceTest, tile_text
-from test_demtiles import N, cut_tile, filled
+from harness import ServiceTest
+from regions import filled
+from surveys import NODATA, cut_tile, tile_of_rows, tile_text
 
 REGIONS = 4000
 
 # The pond reaches both voids at 20 m, and can leave by the north one, which fills to 17 m.
 TIE = [
-    [50, 50,  0,  0,  0,  0],
-    [50, 50, 50,  N,  1,  0],
-    [50, 15, 20, 50,  1,  0],
-    [50, 50, 50,  N, 50, 50],
-    [50, 50, 50, 50, 50, 50],
-    [40, 40, 40, 40, 40, 40],
+    [50, 50,  0,      0,  0,  0],
+    [50, 50, 50, NODATA,  1,  0],
+    [50, 15, 20,     50,  1,  0],
+    [50, 50, 50, NODATA, 50, 50],
+    [50, 50, 50,     50, 50, 50],
+    [40, 40, 40,     40, 40, 40],
 ]
 
 
@@ -38,7 +39,7 @@ def rough_region(seed):
         (x + c, y + r): rng.randint(0, top)
         for x, y in corners for c in range(side) for r in range(side)
     }
-    ground |= dict.fromkeys(rng.sample(list(ground), rng.randint(1, len(ground) // 8)), N)
+    ground |= dict.fromkeys(rng.sample(list(ground), rng.randint(1, len(ground) // 8)), NODATA)
     return ground, filled(*[cut_tile(ground, x, y, side) for x, y in corners])
 
 
@@ -53,7 +54,7 @@ def tied_region(seed):
     }
     if rng.random() < 0.5:
         ground |= dict.fromkeys(at_edge(ground, ground), 50)
-    ground |= dict.fromkeys(rng.sample(list(ground), rng.randint(2, len(ground) // 5)), N)
+    ground |= dict.fromkeys(rng.sample(list(ground), rng.randint(2, len(ground) // 5)), NODATA)
     return ground, filled(cut_tile(ground, west, south, side))
 
 
@@ -68,7 +69,7 @@ def winding_valley(seed):
     }
     patches = [(x, stream[x], rng.uniform(2, 7)) for x in rng.sample(range(4, 24), rng.randint(1, 8))]
     return truth, truth | {
-        cell: N for cell in truth
+        cell: NODATA for cell in truth
         if any(math.dist(cell, (x, y)) < radius for x, y, radius in patches) and rng.random() < 0.97
     }
 
@@ -151,7 +152,7 @@ class Troughs(unittest.TestCase):
             self.assertTrue(all(other.height(cell) == heights[cell] for cell in ground), seed)
 
             before, after = water_levels(truth, []), water_levels(heights, [])
-            measured = [cell for cell in ground if ground[cell] != N]
+            measured = [cell for cell in ground if ground[cell] != NODATA]
             self.assertTrue(all(after[cell] <= before[cell] for cell in measured), seed)
 
             for void, rim in voids(ground):
@@ -173,35 +174,34 @@ class Troughs(unittest.TestCase):
 class Ridges(ServiceTest):
     def heights_along(self, request, rows):
         """The rows start at the north, and the south-west cell is at 10, 10."""
-        side = len(rows)
-        self.write("a.asc", tile_text(10, 10, side, lambda x, y: rows[9 + side - y][x - 10]))
+        self.write("a.asc", tile_of_rows(10, 10, rows))
         samples = self.start("--json").ask_json(request)["samples"]
         return [float(sample["height"]) for sample in samples]
 
     def test_water_that_leaves_by_a_diagonal_step_needs_no_notch(self):
         heights = self.heights_along("12 11 12 13 1", [
-            [50, 50, 50, 50, 50],
-            [19, 50, 50, 50, 50],
-            [50, 20,  N, 10,  9],
-            [50, 50, 50, 50, 50],
-            [50, 50, 50, 50, 50],
+            [50, 50,     50, 50, 50],
+            [19, 50,     50, 50, 50],
+            [50, 20, NODATA, 10,  9],
+            [50, 50,     50, 50, 50],
+            [50, 50,     50, 50, 50],
         ])
         self.assertEqual(heights, [50, 39.749, 50])
 
     def test_a_ridge_beside_level_ground_has_a_notch(self):
         bank = [[50] * 5] * 2
-        heights = self.heights_along("12 11 12 13 1", [*bank, [20, 20, N, 10, 9], *bank])
+        heights = self.heights_along("12 11 12 13 1", [*bank, [20, 20, NODATA, 10, 9], *bank])
         self.assertEqual(heights, [50, 20, 50])
 
     def bank_of_pond(self, north_rim):
         return self.heights_along("13 11 13 15 1", [
-            [50, 50, 50, 50, 50, 50, 50],
-            [50, 50, 50, 50, 50, 50, 50],
-            [50, 50, north_rim, N, 10, 9, 8],
-            [50, 15, 50, 50, 50, 50, 50],
-            [50, 50, 20,  N, 10,  9,  8],
-            [50, 50, 50, 50, 50, 50, 50],
-            [50, 50, 50, 50, 50, 50, 50],
+            [50, 50,        50,     50, 50, 50, 50],
+            [50, 50,        50,     50, 50, 50, 50],
+            [50, 50, north_rim, NODATA, 10,  9,  8],
+            [50, 15,        50,     50, 50, 50, 50],
+            [50, 50,        20, NODATA, 10,  9,  8],
+            [50, 50,        50,     50, 50, 50, 50],
+            [50, 50,        50,     50, 50, 50, 50],
         ])
 
     def test_a_pond_behind_two_voids_gets_one_notch(self):

@@ -8,7 +8,8 @@ import unittest
 from decimal import Decimal
 
 sys.dont_write_bytecode = True
-from harness import NODATA, ServiceTest, tile_text
+from harness import ServiceTest
+from surveys import NODATA, cut_tile, tile_text
 
 
 class Profiles(ServiceTest):
@@ -25,7 +26,7 @@ class Profiles(ServiceTest):
             for x in range(-10, 11) for y in range(-10, 11)
         }
         for west, south in [(-10, -10), (-10, 0), (0, -10), (0, 0)]:
-            self.write(f"{west}_{south}.asc", tile_text(west, south, 11, lambda *cell: ground[cell]))
+            self.write(f"{west}_{south}.asc", cut_tile(ground, west, south, 11))
         service = self.start("--json")
 
         for _ in range(300):

@@ -7,16 +7,12 @@ import unittest
 from decimal import Decimal
 
 sys.dont_write_bytecode = True
-from harness import NODATA, ServiceTest, rough, tile_text
+from harness import HEADING, ServiceTest
+from surveys import NODATA, rough, tile_of_rows, tile_text
 
 BYTE_ORDER_MARK = "\ufeff"
 LOWEST_FLOAT32 = "-3.4028234663852886e+38"
 LOWEST_FLOAT64 = "-1.7976931348623157e+308"
-HEADING = "     distance            x            y       height\n"
-
-
-def header(side, nodata):
-    return f"ncols {side}\nnrows {side}\nxllcenter 0\nyllcenter 0\ncellsize 10\nNODATA_value {nodata}\n"
 
 
 def ready(count):
@@ -40,7 +36,7 @@ def is_number(text):
 
 
 def respelled(text, rng):
-    """Returns one of harness's tiles as another program might have written it."""
+    """Returns a tile from `tile_text` as another program might have written it."""
     nodata = Decimal(rng.choice([LOWEST_FLOAT32, LOWEST_FLOAT64, "3.4028235e38", "-2147483648"]))
     text = re.sub(str(NODATA), lambda _: f"{nodata:.{rng.randint(3, 16)}e}", text)
     lines = [f"NODATA_value {nodata:.{rng.choice([14, 16])}e}", *text.splitlines()]
@@ -52,7 +48,9 @@ def respelled(text, rng):
 
 class CutOff(ServiceTest):
     def test_a_tile_cut_inside_its_last_number_is_used_and_named(self):
-        self.write("a.asc", header(3, -9999) + "100 102 104\n100 102 104\n100 102 -999")
+        rows = [[100, 102, 104], [100, 102, 104], [100, 102, NODATA]]
+        whole = tile_of_rows(0, 0, rows, cell_size=10, nodata=NODATA)
+        self.write("a.asc", whole.removesuffix("9\n"))
         service = self.start()
         self.assertEqual(service.ask("0 0 20 0 10"), HEADING + (
             "        0.000        0.000        0.000      100.000\n"
@@ -65,8 +63,9 @@ class CutOff(ServiceTest):
         self.assertEqual(service.log(), warnings + ready(1))
 
     def test_a_tile_that_lacks_a_row_is_left_out_as_having_crashed_the_module(self):
-        self.write("a.asc", header(2, -9999) + "10 10\n10 10\n")
-        self.write("b.asc", header(2, -9999).replace("xllcenter 0", "xllcenter 20") + "12 12\n")
+        self.write("a.asc", tile_of_rows(0, 0, [[10, 10]] * 2, cell_size=10, nodata=NODATA))
+        whole = tile_of_rows(20, 0, [[12, 12]] * 2, cell_size=10, nodata=NODATA)
+        self.write("b.asc", whole.removesuffix("12 12\n"))
         service = self.start()
         self.assertEqual(service.ask("0 0 30 0 10"), "error: there's no elevation data at 20.000 0.000\n")
         self.assertEqual(service.ask("0 0 10 0 10"), HEADING + (
@@ -108,8 +107,8 @@ class CutOff(ServiceTest):
 
 class Spelling(ServiceTest):
     def test_a_byte_order_mark_is_ignored(self):
-        rows = "100 102 104\n100 -9999 104\n100 102 104\n"
-        self.write("a.asc", BYTE_ORDER_MARK + header(3, -9999) + rows)
+        rows = [[100, 102, 104], [100, NODATA, 104], [100, 102, 104]]
+        self.write("a.asc", BYTE_ORDER_MARK + tile_of_rows(0, 0, rows, cell_size=10, nodata=NODATA))
         service = self.start()
         self.assertEqual(service.ask("0 10 20 10 10"), HEADING + (
             "        0.000        0.000       10.000      100.000\n"
@@ -120,8 +119,9 @@ class Spelling(ServiceTest):
         self.assertEqual((service.finish(), service.log()), (0, ready(1)))
 
     def test_nodata_may_have_fewer_digits_than_in_the_header(self):
-        row, holes = "100 102 104 106 108\n", "100 -3.4028235e+38 -3.40282e+38 -3.4e+38 108\n"
-        self.write("a.asc", header(5, LOWEST_FLOAT32) + row * 2 + holes + row * 2)
+        row = [100, 102, 104, 106, 108]
+        rows = [row, row, [100, "-3.4028235e+38", "-3.40282e+38", "-3.4e+38", 108], row, row]
+        self.write("a.asc", tile_of_rows(0, 0, rows, cell_size=10, nodata=LOWEST_FLOAT32))
         service = self.start()
         self.assertEqual(service.ask("0 20 40 20 10"), HEADING + (
             "        0.000        0.000       20.000      100.000\n"
@@ -134,8 +134,8 @@ class Spelling(ServiceTest):
         self.assertEqual((service.finish(), service.log()), (0, ready(1)))
 
     def test_any_other_impossible_height_leaves_the_tile_out(self):
-        rows = "100 102 104\n100 -3.39e+38 104\n100 102 104\n"
-        self.write("a.asc", header(3, LOWEST_FLOAT32) + rows)
+        rows = [[100, 102, 104], [100, "-3.39e+38", 104], [100, 102, 104]]
+        self.write("a.asc", tile_of_rows(0, 0, rows, cell_size=10, nodata=LOWEST_FLOAT32))
         service = self.start()
         self.assertEqual((service.finish(), service.process.stdout.read()), (2, ""))
         self.assertIn("left out a.asc: -3.39e+38 isn't a possible height", service.log())
@@ -154,8 +154,8 @@ class Spelling(ServiceTest):
         self.assertEqual(service.log(), "profile: left out b.asc: '1_0' isn't a number\n" + ready(1))
 
     def test_a_possible_height_near_nodata_is_measured(self):
-        rows = "-9990 -9990 -9990\n-9990 -9998.5 -9990\n-9990 -9990 -9990\n"
-        self.write("a.asc", header(3, -9999) + rows)
+        rows = [[-9990, -9990, -9990], [-9990, -9998.5, -9990], [-9990, -9990, -9990]]
+        self.write("a.asc", tile_of_rows(0, 0, rows, cell_size=10, nodata=NODATA))
         service = self.start()
         self.assertEqual(service.ask("0 10 20 10 10"), HEADING + (
             "        0.000        0.000       10.000    -9990.000\n"

@@ -7,7 +7,8 @@ import tempfile
 import unittest
 
 sys.dont_write_bytecode = True
-from harness import ServiceTest, tile_text
+from harness import ServiceTest
+from surveys import tile_text
 
 TILE = tile_text(0, 0, 2, lambda x, y: 7)
 

@@ -6,7 +6,8 @@ import sys
 import unittest
 
 sys.dont_write_bytecode = True
-from harness import NODATA, ServiceTest, tile_text
+from harness import ServiceTest
+from surveys import NODATA, tile_text
 
 
 def valley(down, across):

@@ -8,9 +8,8 @@ import unittest
 from decimal import ROUND_HALF_UP, Decimal
 
 sys.dont_write_bytecode = True
-from harness import NODATA, ServiceTest, rough, tile_text
-
-MILLIMETRE = Decimal("0.001")
+from harness import MILLIMETRE, ServiceTest
+from surveys import NODATA, rough, tile_text
 
 
 def request(spacing, limit, waypoints):
