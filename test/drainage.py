@@ -48,6 +48,19 @@ def rim_drains(void, rim, ground, height_of):
     )
 
 
+def broken_rules(void, rim, ground, height_of):
+    """Returns the rules on rims and pits that a void's fill breaks. With no rim, it has no fill."""
+    if not rim:
+        return []
+    floor, ceiling = min(map(height_of, rim)), max(map(height_of, rim))
+    rules = {
+        "it's within its rim's heights": all(floor <= height_of(cell) <= ceiling for cell in void),
+        "it has no hollow": catchment(rim, void, ground, height_of) == void | rim,
+        "it leaves no pit on its rim": rim_drains(void, rim, ground, height_of),
+    }
+    return [rule for rule, holds in rules.items() if not holds]
+
+
 def even_fill(cell, ground):
     """Returns a void cell's height before any channel is cut: the mean of the measured cells that
     it sees in eight directions, weighted by nearness. That's minus infinity if it sees none."""

@@ -81,16 +81,21 @@ class ServiceTest(unittest.TestCase):
         self.folder = self.enterContext(tempfile.TemporaryDirectory(dir="."))
         self.program = os.environ["PROGRAM"]
 
-    def rig_module(self, code):
-        """From now on, runs a copy of the build that has `code` at the end of demtiles/__init__.py."""
-        copy = os.path.abspath(self.enterContext(tempfile.TemporaryDirectory(dir=".")))
-        program = shutil.copy(self.program, copy)
+    def copy_build(self):
+        """From now on, runs a copy of the build that the test may change. Returns its folder."""
+        home = os.path.abspath(self.enterContext(tempfile.TemporaryDirectory(dir=".")))
+        program = shutil.copy(self.program, home)
         shutil.copytree(f"{self.program}.foreign", f"{program}.foreign", symlinks=True)
-        [module] = glob.glob(f"{glob.escape(copy)}/**/demtiles/__init__.py", recursive=True)
+        self.program = program
+        return home
+
+    def rig_module(self, code):
+        """Adds `code` to the end of demtiles/__init__.py, in a copy of the build."""
+        home = self.copy_build()
+        [module] = glob.glob(f"{glob.escape(home)}/**/demtiles/__init__.py", recursive=True)
         shutil.rmtree(f"{os.path.dirname(module)}/__pycache__", ignore_errors=True)
         with open(module, "a") as file:
             file.write(code)
-        self.program = program
 
     def write(self, name, text):
         with open(os.path.join(self.folder, name), "w", encoding="utf-8") as file:

@@ -12,7 +12,7 @@ from itertools import product
 sys.dont_write_bytecode = True
 from regions import filled, region_of  # This comes first, since it puts demtiles on the path.
 from demtiles import MEASURED, OUTSIDE, VOID, TileError, parse_tile
-from drainage import catchment, rim_drains, voids
+from drainage import broken_rules, catchment, voids
 from surveys import NODATA, cut_tile, tile_of_rows, tile_text
 
 GOOD = "ncols 2\nnrows 2\nxllcorner 10\nyllcorner -20\ncellsize 2\n1 2\n3 -9999\n"
@@ -169,16 +169,17 @@ class Joining(unittest.TestCase):
 
 
 class Filling(unittest.TestCase):
-    def test_a_filled_cell_is_between_the_lowest_and_highest_of_its_rim(self):
+    def test_a_fill_is_within_its_rims_heights_and_makes_no_pit(self):
         for seed, ground, region in random_regions():
             for void, rim in voids(ground):
-                heights = [ground[cell] for cell in rim]
+                self.assertEqual(broken_rules(void, rim, ground, region.height), [], seed)
+
+    def test_a_void_keeps_its_mask_and_reports_the_lowest_of_its_rim(self):
+        for seed, ground, region in random_regions():
+            for void, rim in voids(ground):
+                floor = min((ground[cell] for cell in rim), default=None)
                 for cell in void:
-                    self.assertEqual(region.mask(cell), VOID, seed)
-                    self.assertEqual(region.floor(cell), min(heights, default=None), seed)
-                    if rim:
-                        self.assertGreaterEqual(region.height(cell), min(heights), seed)
-                        self.assertLessEqual(region.height(cell), max(heights), seed)
+                    self.assertEqual((region.mask(cell), region.floor(cell)), (VOID, floor), seed)
 
     def test_measured_ground_is_left_alone(self):
         for seed, ground, region in random_regions():
@@ -202,17 +203,6 @@ class Filling(unittest.TestCase):
 
 
 class Draining(unittest.TestCase):
-    def test_a_void_has_no_hollow_inside(self):
-        for seed, ground, region in random_regions():
-            for void, rim in voids(ground):
-                if rim:
-                    self.assertEqual(catchment(rim, void, ground, region.height), void | rim, seed)
-
-    def test_water_on_the_rim_runs_away_or_gathers_at_one_lowest_cell(self):
-        for seed, ground, region in random_regions():
-            for void, rim in voids(ground):
-                self.assertTrue(not rim or rim_drains(void, rim, ground, region.height), seed)
-
     def test_a_void_across_a_valley_doesnt_dam_it(self):
         for fall in [0, 0.1]:
             ground = {(c, r): 10 * abs(r - 4) - fall * c for c in range(9) for r in range(9)}

@@ -12,7 +12,7 @@ from decimal import Decimal
 from fractions import Fraction
 
 sys.dont_write_bytecode = True
-from drainage import around, catchment, rim_drains, voids, water_levels
+from drainage import around, broken_rules, catchment, voids, water_levels
 from harness import ServiceTest
 from surveys import NODATA, cut_tile, tile_text
 
@@ -133,13 +133,7 @@ class Fills(ServiceTest):
 
             for void, rim in voids(ground):
                 self.assertEqual(void & heights.keys(), void if rim else set(), island)
-                if not rim:
-                    continue
-                fill, edge = [heights[cell] for cell in void], [heights[cell] for cell in rim]
-                self.assertGreaterEqual(min(fill), min(edge), island)
-                self.assertLessEqual(max(fill), max(edge), island)
-                self.assertEqual(catchment(rim, void, ground, heights.get), void | rim, island)
-                self.assertTrue(rim_drains(void, rim, ground, heights.get), island)
+                self.assertEqual(broken_rules(void, rim, ground, heights.get), [], island)
 
     def test_ground_that_drained_before_it_had_voids_still_drains(self):
         islands = [draining_island(island) for island in range(ISLANDS)]

@@ -59,8 +59,7 @@ class Moves(ServiceTest):
         self.assertEqual(self.answer_after_crash(), self.expected)
 
     def test_the_programs_folder_is_renamed_and_then_put_back(self):
-        self.rig_module("")
-        home = os.path.dirname(self.program)
+        home = self.copy_build()
         self.start_in_job()
         os.rename(home, "renamed")
         self.assertRegex(self.answer_after_crash(), MAY_HAVE_MOVED)
@@ -73,8 +72,7 @@ class Moves(ServiceTest):
         os.rename("job/tiles/east.asc", "job/tiles/east")
         os.symlink("east", b"job/tiles/\xe9ast.asc")
         shutil.copytree("job/tiles", "backup", symlinks=True)
-        self.rig_module("")
-        home = os.path.dirname(self.program)
+        home = self.copy_build()
         self.start_in_job()
 
         rng, job, is_damaged, is_home = random.Random(1), "job", False, True

@@ -7,9 +7,7 @@ import unittest
 from itertools import permutations
 
 sys.dont_write_bytecode = True
-from drainage import (
-    at_edge, catchment, even_fill, rim_drains, runs_downhill, spread, voids, water_levels,
-)
+from drainage import at_edge, broken_rules, even_fill, runs_downhill, spread, voids, water_levels
 from harness import ServiceTest
 from regions import filled
 from surveys import NODATA, cut_tile, tile_of_rows, tile_text
@@ -153,17 +151,15 @@ class Troughs(unittest.TestCase):
 
             before, after = water_levels(truth, []), water_levels(heights, [])
             measured = [cell for cell in ground if ground[cell] != NODATA]
+            self.assertTrue(all(heights[cell] == ground[cell] for cell in measured), seed)
             self.assertTrue(all(after[cell] <= before[cell] for cell in measured), seed)
 
             for void, rim in voids(ground):
-                levels = {ground[cell] for cell in rim}
-                self.assertTrue(all(min(levels) <= heights[cell] <= max(levels) for cell in void), seed)
-                self.assertEqual(catchment(rim, void, ground, heights.get), void | rim, seed)
-                self.assertTrue(rim_drains(void, rim, ground, heights.get), seed)
+                self.assertEqual(broken_rules(void, rim, ground, heights.get), [], seed)
 
                 # A bank may be at any height, but nothing is cut below the water that needs it.
                 cut = {heights[cell] for cell in void if heights[cell] < even_fill(cell, ground) - 1e-6}
-                trough_count += not cut <= levels
+                trough_count += not cut <= {ground[cell] for cell in rim}
                 self.assertTrue(not cut or any(
                     needs_notch(cell, void, rim, ground, heights.get)
                     for cell in rim if ground[cell] == min(cut)
