@@ -100,7 +100,7 @@ fn main() -> u8 {
     return io.report(no_region_exit_code, "profile: {system.unquoted_line(e.reason)}")
   }
 
-  Log.line("profile: ready, with {region.files.size} of the folder's tiles")
+  Log.line("profile: ready, with {region.tile_count} of the folder's tiles")
   format: Format = if options.json { :json } else { :table }
   accepted_all = serve(region, options.noise.units, format) catch e {
     return io.report(stream_exit_code, "profile: {e}")

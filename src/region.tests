@@ -14,7 +14,7 @@ test "a module that keeps giving unsound answers is given up on" {
   region = Region.load(grants.readable("testdata/valley"))
   sim.allow_panics(3)
   for _ in 0..3 { Tiles.cells.answer_next([unmarked]) }
-  expect region.look_up([void_cell]) fails Unavailable { .. }
+  expect region.look_up([void_cell]) fails tiles.Unavailable { .. }
 }
 
 test "a height that no ground has is thrown away, and doesn't end the program" {
