@@ -10,10 +10,13 @@ import sha256
 import system
 import tasks
 import ./grid { Grid, Index }
-import ./tiles { Cell, NotLoaded, Reread, TileFile, TileSet, Tiles, Unavailable }
+import ./tiles { Cell, LostTile, NotLoaded, Reread, TileFile, TileSet, Tiles, Unavailable }
 
 // A crash may be bad luck, and so may a second one during the reload. A third is taken as final.
 const max_attempts = 3
+
+const folder_hint = "A folder may have moved"
+const advice = "Put it back, or restart"
 
 // Makes a call to the module again if it crashes, or gives an answer that breaks the port's claims.
 pub fn despite_crashes<R: Copy + Owned>(call: concurrent fn() -> R fails Unavailable) -> R {
@@ -28,8 +31,7 @@ pub fn despite_crashes<R: Copy + Owned>(call: concurrent fn() -> R fails Unavail
 // that folder has probably moved.
 fn diagnose_crashes() -> Text {
   tasks.isolated(() => Tiles.ping()) catch tasks.StopReport(_) {
-    advice = "A folder may have moved, such as the program's own. Put it back, or restart"
-    return "the Python module can't be started. {advice}"
+    return "the Python module can't be started. {folder_hint}, such as the program's own. {advice}"
   }
 
   "the Python module crashed {max_attempts} times in a row"
@@ -61,10 +63,20 @@ pub fn LoadedTiles.cells(self, indexes: [Index]) -> List<Cell?> {
 fn LoadedTiles.load(self) {
   match @handle.load(at => reread(@folder, @files[at])) {
     :ok => {}
-    :failed(problem) => fail problem
+    :failed(lost) => fail Unavailable { reason: explain(lost) }
     // `despite_crashes` takes this as a crash, and tries again.
     :timed_out | :canceled | :malformed => panic("the Python module didn't answer")
   }
+}
+
+fn explain(lost: LostTile) -> Text {
+  why = match lost.loss {
+    :changed => "it has changed since the start. {advice}"
+    :file_unreadable(error) => "{error}"
+    :folder_unreadable(error) => "{error}. {folder_hint}. {advice}"
+  }
+
+  "can't load {lost.quoted_name}: {why}"
 }
 
 // The module's sandbox only allows the place that the folder's path led to at the start. This

@@ -5,7 +5,9 @@ import os
 import threading
 
 import demtiles
-from stet import Cell, Grid, NotLoaded, Overhang, Point, Reread, TileFile, Unavailable
+from stet import (
+    Cell, Grid, Loss, LostTile, NotLoaded, Overhang, Point, Reread, TileFile, Unavailable,
+)
 
 # Nearly all of the Earth's land is within these heights, in metres.
 LOWEST_LIKELY, HIGHEST_LIKELY = -500, 9000
@@ -65,22 +67,30 @@ class TileSet:
         return region
 
     def _read_unchanged(self, at, reread):
+        """Returns the bytes that a tile had at the start, or raises LostTile."""
         file = self._files[at]
-        reason = "it has changed since the start. Put it back, or restart"
         try:
             data = demtiles.read_file(self._folder, os.fsdecode(file.name))
-            if _digest(data) == file.digest:
-                return data
         except demtiles.TileError as error:
-            match reread(at):
-                case Reread.same(data):
-                    return data
-                case Reread.unreadable:
-                    reason = str(error)
-                    if not _can_list(self._folder):
-                        reason += ". A folder may have moved. Put it back, or restart"
-        name = file.name.decode(errors="replace")
-        raise Unavailable(f"can't load {name!r}: {reason}")
+            return self._accept_reread(file, reread(at), str(error))
+        if _digest(data) != file.digest:
+            raise _lost(file, Loss.changed)
+        return data
+
+    def _accept_reread(self, file, outcome, error):
+        match outcome:
+            case Reread.same(data):
+                return data
+            case Reread.changed:
+                raise _lost(file, Loss.changed)
+            case Reread.unreadable if _can_list(self._folder):
+                raise _lost(file, Loss.file_unreadable(error))
+            case Reread.unreadable:
+                raise _lost(file, Loss.folder_unreadable(error))
+
+
+def _lost(file, loss):
+    return LostTile(repr(file.name.decode(errors="replace")), loss)
 
 
 def _can_list(folder):

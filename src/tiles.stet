@@ -31,6 +31,10 @@ pub data NotLoaded {}
 // What's at a tile's path now. Its bytes are only given if they match its digest.
 pub type Reread = same(List<u8>) | changed | unreadable
 
+// Why a tile can't be loaded as it was at the start. A Text is the error from reading its file.
+pub type Loss = changed | file_unreadable(Text) | folder_unreadable(Text)
+pub data LostTile { quoted_name: Text, loss: Loss }
+
 // The joined and filled tiles, which stay in the module's memory.
 pub foreign type TileSet
 
@@ -54,7 +58,7 @@ pub port Tiles {
   // Fails if a file no longer matches its digest, since the answers would then differ. It calls
   // `reread` with the position in `files` of each one that the module can't read itself.
   TileSet.load(self, reread: fn(Int) -> Reread fails glue.Stopped) readonly within forever
-    -> ok | failed(Unavailable)
+    -> ok | failed(LostTile)
 
   // Gives none for a cell that's in no tile, or in a void that has no rim.
   TileSet.cells(self, indexes: [Index]) readonly -> List<Cell?> fails NotLoaded

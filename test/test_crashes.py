@@ -13,6 +13,7 @@ from harness import ServiceTest
 from surveys import NODATA, rough, tile_text
 
 REQUESTS = ["0 0 40 20 0.7", "20 0 20 20 1", "40 3 0 17.5 2.5", "0 0 50 0 1"]
+ADVICE = "Put it back, or restart"
 
 
 def has_used_cpu(pid, seconds):
@@ -32,6 +33,9 @@ class Crashes(ServiceTest):
 
     def check_answers(self, service):
         self.assertEqual([service.ask(request) for request in REQUESTS], self.expected)
+
+    def check_lost(self, service, name_and_reason):
+        self.assertEqual(service.ask(REQUESTS[0]), f"error: can't load {name_and_reason}\n")
 
     def spare_folder(self):
         return self.enterContext(tempfile.TemporaryDirectory(dir="."))
@@ -90,9 +94,9 @@ class Crashes(ServiceTest):
         service.kill_module()
         for text in [tile_text(0, 0, 21, lambda x, y: 1), tile_text(0, 0, 21, rough)[:-200]]:
             self.write("west.asc", text)
-            self.assertRegex(service.ask(REQUESTS[0]), "^error: can't load 'west.asc': it has changed")
+            self.check_lost(service, f"'west.asc': it has changed since the start. {ADVICE}")
         os.remove(f"{self.folder}/west.asc")
-        self.assertRegex(service.ask(REQUESTS[0]), "^error: can't load 'west.asc': it's missing")
+        self.check_lost(service, "'west.asc': it's missing, or isn't a file")
 
         self.write("west.asc", tile_text(0, 0, 21, rough))
         self.check_answers(service)
@@ -104,7 +108,9 @@ class Crashes(ServiceTest):
         backup = shutil.copytree(self.folder, f"{self.spare_folder()}/backup")
         shutil.rmtree(self.folder)
         service.kill_module()
-        self.assertRegex(service.ask(REQUESTS[0]), "^error: can't load 'east.asc': it's missing")
+        self.check_lost(
+            service, f"'east.asc': it's missing, or isn't a file. A folder may have moved. {ADVICE}",
+        )
 
         shutil.copytree(backup, self.folder)
         self.check_answers(service)
