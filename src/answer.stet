@@ -9,9 +9,6 @@ import ./units { Metres, Percent, metres }
 
 pub type Format = table | json
 
-// Only a trail has a grading.
-pub data Findings { profile: Profile, grading: Grading? }
-
 data Row { distance: Metres, x: Metres, y: Metres, height: Metres, filled: Bool }
 data Report is Json { samples: List<Row>, climb: Metres, descent: Metres }
 data ErrorReport is Json { error: Text }
@@ -64,12 +61,10 @@ fn Report.table(self) -> Text {
   text + totals(@climb, @descent)
 }
 
-pub fn findings_text(findings: Findings, format: Format) -> Text {
-  match (findings.grading, format) {
-    (none, :table) => report_of(findings.profile).table()
-    (none, :json) => json.encode(report_of(findings.profile)) + "\n"
-    (some(grading), :table) => trail_report_of(findings.profile, grading).table()
-    (some(grading), :json) => json.encode(trail_report_of(findings.profile, grading)) + "\n"
+pub fn line_text(profile: Profile, format: Format) -> Text {
+  match format {
+    :table => report_of(profile).table()
+    :json => json.encode(report_of(profile)) + "\n"
   }
 }
 

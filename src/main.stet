@@ -5,7 +5,7 @@ import cli
 import grants
 import io
 import system
-import ./answer { Findings, Format }
+import ./answer { Format }
 import ./grades { Grading, is_grading }
 import ./profile
 import ./region { Region, matches_module }
@@ -34,16 +34,28 @@ Options is cli.Cli { folder as "FOLDER", noise as "--noise METRES" }
 
 type Refusal { reason: Text }
 
-fn find(line: [u8], region: Region, noise: Noise) -> Findings {
-  // These, and the closure's claim, tie what `cut` and `Grading` promise to this request and to the
-  // module.
+fn answer_request(line: [u8], region: Region, noise: Noise, format: Format) -> Text {
+  // These, and the closure's claim, tie what `cut` and `Grading` promise to this request, to the
+  // module and to the answer that's written.
   claim before profile.cut(asked, grid, _, _) {
     request.parse(line) == asked and grid == region.grid
   }
 
-  claim if succeeds { profile.cut returned result.profile }
-  claim if succeeds { result.profile.noise == noise }
-  claim if succeeds { is_graded_as_asked(result, request.parse(line)) }
+  claim before answer.line_text(cut, _) {
+    profile.cut returned cut and cut.noise == noise and request.parse(line).kind is :line
+  }
+
+  claim before answer.trail_text(cut, grading, _) {
+    profile.cut returned cut
+      and cut.noise == noise
+      and request.parse(line).kind is :trail(limit)
+      and is_grading(grading, cut.samples, request.parse(line).spacing, limit)
+  }
+
+  claim if succeeds {
+    answer.line_text returned result or answer.trail_text returned result
+  }
+
   claim if fails { request.parse failed _ or profile.cut failed _ }
 
   asked = request.parse(line)
@@ -53,18 +65,16 @@ fn find(line: [u8], region: Region, noise: Noise) -> Findings {
     region.look_up(cells)
   })
 
-  grading = asked.limit.map(limit => Grading(cut.samples, asked.spacing, limit))
-  Findings { profile: cut, grading }
+  // A long route takes much memory, so it's dropped before the answer is written.
+  Request { spacing, kind, .. } = take asked
+  match kind {
+    :line => answer.line_text(cut, format)
+    :trail(limit) => answer.trail_text(cut, Grading(cut.samples, spacing, limit), format)
+  }
 }
 
-spec fn is_graded_as_asked(findings: Findings, asked: Request) -> Bool {
-  limit = asked.limit else return findings.grading is none
-  findings.grading is some(grading)
-    and is_grading(grading, findings.profile.samples, asked.spacing, limit)
-}
-
-fn find_or_refuse(line: [u8], region: Region, noise: Noise) -> Findings {
-  find(line, region, noise) catch e {
+fn answer_or_refuse(line: [u8], region: Region, noise: Noise, format: Format) -> Text {
+  answer_request(line, region, noise, format) catch e {
     reason = match e {
       tiles.Unavailable(problem) => problem.reason
       request.BadRequest(mistake) => "{mistake.message}"
@@ -83,7 +93,7 @@ fn serve(region: Region, noise: Noise, format: Format) -> Bool {
   var accepted_all = true
   io.each_stdin_line(line => {
     if line.trim().is_empty() { return }
-    text = answer.findings_text(find_or_refuse(line, region, noise), format) catch refusal {
+    text = answer_or_refuse(line, region, noise, format) catch refusal {
       accepted_all = false
       answer.refusal_text(refusal.reason, format)
     }

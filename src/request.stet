@@ -3,8 +3,8 @@
 import ./route { Route }
 import ./units { Coordinate, Limit, Metres, Percent, Point, Spacing }
 
-// Only a trail has a limit.
-pub data Request { route: Route, spacing: Spacing, limit: Limit? = none }
+pub type Kind = line | trail(Limit)
+pub data Request { route: Route, spacing: Spacing, kind: Kind = :line }
 
 pub table BadRequest | message: Str {
   wrong_shape        | "expected five numbers: X1 Y1 X2 Y2 SPACING"
@@ -38,7 +38,7 @@ fn parse_trail(numbers: [[u8]]) -> Request {
     waypoints.push(parse_point(numbers[at], numbers[at + 1]) else fail BadRequest.bad_coordinate)
   }
 
-  Request { route: Route(waypoints), spacing, limit }
+  Request { route: Route(waypoints), spacing, kind: :trail(limit) }
 }
 
 pub fn parse(line: [u8]) -> Request {

@@ -26,7 +26,7 @@ test "a spacing is positive, and is never rounded" {
 test "a trail is read in millimetres, and its limit in tenths of a percent" {
   waypoints = [Point { x: 0, y: 1000 }, Point { x: -2500, y: 3001 }, Point { x: 400_000, y: 5000 }]
   expect parse(" trail\t0.25 12.5 0 1  -2.5 3.00061 4e2 5")
-    == Request { route: Route(waypoints), spacing: 250, limit: 125 }
+    == Request { route: Route(waypoints), spacing: 250, kind: :trail(125) }
 }
 
 test "any trail reads back" (
@@ -39,7 +39,7 @@ test "any trail reads back" (
   waypoints = [start] + more + [end]
   points = waypoints.map(point => "{units.metres(point.x)} {units.metres(point.y)}")
   expect parse("trail {units.metres(spacing)} {Percent.units(limit)} {points.join(" ")}")
-    == Request { route: Route(waypoints), spacing, limit }
+    == Request { route: Route(waypoints), spacing, kind: :trail(limit) }
 }
 
 test "a trail has two or more whole waypoints, whatever else is wrong" {
@@ -60,7 +60,7 @@ test "a limit is from 0 to 1000, and is never rounded" {
     "trail 1 {each("-0.1", "1000.1", "8.25", "10%", "nan", "1e99")} 0 0 1 1"
   ) fails :bad_limit
   (word, limit) = each(("0", 0), ("1000", 10_000), ("8.50", 85), ("1e1", 100))
-  expect parse("trail 1 {word} 0 0 1 1").limit == limit
+  expect parse("trail 1 {word} 0 0 1 1").kind == :trail(limit)
 }
 
 test "only the word trail begins a trail" {

@@ -118,3 +118,10 @@ fn TrailReport.table(self) -> Text {
   for stretch in @steep { text.add(stretch.line("steep")) }
   text + totals(@climb, @descent)
 }
+
+pub fn trail_text(profile: Profile, grading: Grading, format: Format) -> Text {
+  match format {
+    :table => trail_report_of(profile, grading).table()
+    :json => json.encode(trail_report_of(profile, grading)) + "\n"
+  }
+}
