@@ -43,11 +43,11 @@ fn report_of(profile: Profile) -> Report {
   }
 }
 
-fn columns(cells: [Text]) -> Text { cells.map(cell => " {cell}".pad_start(13)).join("") }
+fn in_columns(entries: [Text]) -> Text { entries.map(entry => " {entry}".pad_start(13)).join("") }
 
-fn headings() -> Text { columns(["distance", "x", "y", "height"]) }
+fn headings() -> Text { in_columns(["distance", "x", "y", "height"]) }
 
-fn Row.cells(self) -> Text { columns(["{@distance}", "{@x}", "{@y}", "{@height}"]) }
+fn Row.columns(self) -> Text { in_columns(["{@distance}", "{@x}", "{@y}", "{@height}"]) }
 
 fn mark(filled: Bool) -> Str {
   if filled { " filled" } else { "" }
@@ -57,7 +57,7 @@ fn totals(climb: Metres, descent: Metres) -> Text { "climb {climb} descent {desc
 
 fn Report.table(self) -> Text {
   var text = "{headings()}\n"
-  for row in @samples { text.add("{row.cells()}{mark(row.filled)}\n") }
+  for row in @samples { text.add("{row.columns()}{mark(row.filled)}\n") }
   text + totals(@climb, @descent)
 }
 

@@ -9,7 +9,7 @@ spec fn is_grade(grade: Int, rise: Int, run: Int) -> Bool {
 }
 
 // Says that the grade is from end to end, and that the span is filled if any of its samples is.
-spec fn is_measured(span: Span, samples: [Sample]) -> Bool {
+spec fn matches_samples(span: Span, samples: [Sample]) -> Bool {
   if not (span.first < span.last < samples.size) { return false }
   rise = samples[span.last].ground.height - samples[span.first].ground.height
   run = samples[span.last].station.distance - samples[span.first].station.distance
@@ -40,7 +40,7 @@ spec fn is_one_step(step: Span, samples: [Sample], spacing: Spacing) -> Bool {
 // Says that the steps run from the first sample to the last.
 spec fn are_steps(steps: [Span], samples: [Sample], spacing: Spacing) -> Bool {
   are_joined(steps) and (steps.last()?.last else 0) == samples.size - 1 and every step in steps {
-    is_measured(step, samples) and is_one_step(step, samples, spacing)
+    matches_samples(step, samples) and is_one_step(step, samples, spacing)
   }
 }
 
@@ -116,11 +116,11 @@ pub spec fn is_grading(
     and is_first_highest(grading.highest, samples)
     and is_first_steepest(grading.steepest, grading.steps)
     and are_stretches(grading.stretches, grading.steps, limit)
-    and every stretch in grading.stretches { is_measured(stretch, samples) }
+    and every stretch in grading.stretches { matches_samples(stretch, samples) }
 }
 
 proof fn steps_are_in_order(steps: [Span], samples: [Sample]) {
-  require are_joined(steps) and every step in steps { is_measured(step, samples) }
+  require are_joined(steps) and every step in steps { matches_samples(step, samples) }
   claim are_in_order(steps)
 
   if steps.size > 0 { steps_are_in_order(steps[..steps.size - 1], samples) }

@@ -19,7 +19,7 @@ pub data Grading {
 fn span(samples: [Sample], first: Size, last: Size) -> Span {
   require first < last < samples.size
   require samples[first].station.distance < samples[last].station.distance
-  claim result.first == first and result.last == last and is_measured(result, samples)
+  claim result.first == first and result.last == last and matches_samples(result, samples)
 
   rise = samples[last].ground.height - samples[first].ground.height
   run = samples[last].station.distance - samples[first].station.distance
@@ -61,8 +61,8 @@ fn slope_of(step: Span, limit: Limit) -> Slope {
 
 // Returns each whole run of steep steps that all climb or all descend.
 fn stretches(steps: [Span], samples: [Sample], limit: Limit) -> List<Span> {
-  proved require are_joined(steps) and every step in steps { is_measured(step, samples) }
-  claim every stretch in result { is_measured(stretch, samples) }
+  proved require are_joined(steps) and every step in steps { matches_samples(step, samples) }
+  claim every stretch in result { matches_samples(stretch, samples) }
   claim are_stretches(result, steps, limit)
 
   proof steps_are_in_order(steps, samples)
@@ -82,7 +82,7 @@ fn stretches(steps: [Span], samples: [Sample], limit: Limit) -> List<Span> {
 
     // Each earlier run has been dealt with.
     invariant every stretch in stretches {
-      is_measured(stretch, samples)
+      matches_samples(stretch, samples)
         and stretch.last <= first
         and is_whole_run(stretch, steps, limit)
     }

@@ -3,14 +3,16 @@ part of answer
 
 data TrailRow { sample: Flat<Row>, grade: Percent?, waypoint: Int? }
 data Extreme { height: Metres, at: Metres, filled: Bool }
-data Section { grade: Percent, from: Metres, to: Metres, filled: Bool }
+
+// A Span as it's written, with distances in place of its samples' indexes.
+data SpanReport { grade: Percent, from: Metres, to: Metres, filled: Bool }
 
 data TrailReport {
   samples: List<TrailRow>,
   lowest: Extreme,
   highest: Extreme,
-  steepest: Section?,
-  steep: List<Section>,
+  steepest: SpanReport?,
+  steep: List<SpanReport>,
   climb: Metres,
   descent: Metres,
 }
@@ -38,11 +40,11 @@ spec fn shows_extreme(extreme: Extreme, sample: Sample) -> Bool {
     and extreme.filled == sample.ground.is_filled
 }
 
-spec fn shows_span(section: Section, span: Span, samples: [Sample]) -> Bool {
-  section.grade.units == span.grade
-    and section.from.units == samples.get(span.first)?.station.distance
-    and section.to.units == samples.get(span.last)?.station.distance
-    and section.filled == span.is_filled
+spec fn shows_span(report: SpanReport, span: Span, samples: [Sample]) -> Bool {
+  report.grade.units == span.grade
+    and report.from.units == samples.get(span.first)?.station.distance
+    and report.to.units == samples.get(span.last)?.station.distance
+    and report.filled == span.is_filled
 }
 
 fn trail_rows(samples: [Sample], steps: [Span]) -> List<TrailRow> {
@@ -62,8 +64,8 @@ fn extreme_of(sample: Sample) -> Extreme {
   Extreme { height: row.height, at: row.distance, filled: row.filled }
 }
 
-fn section_of(span: Span, samples: [Sample]) -> Section {
-  Section {
+fn span_report_of(span: Span, samples: [Sample]) -> SpanReport {
+  SpanReport {
     grade: Percent.units(span.grade),
     from: metres(samples[span.first].station.distance),
     to: metres(samples[span.last].station.distance),
@@ -77,21 +79,21 @@ fn trail_report_of(profile: Profile, grading: Grading) -> TrailReport {
   claim shows_extreme(result.lowest, profile.samples[grading.lowest])
   claim shows_extreme(result.highest, profile.samples[grading.highest])
   claim match grading.steepest {
-    some(step) => result.steepest is some(section) and shows_span(section, step, profile.samples)
+    some(step) => result.steepest is some(report) and shows_span(report, step, profile.samples)
     none => result.steepest is none
   }
 
   claim result.steep.size == grading.stretches.size
-  claim every at, section in result.steep {
-    shows_span(section, grading.stretches[at], profile.samples)
+  claim every at, report in result.steep {
+    shows_span(report, grading.stretches[at], profile.samples)
   }
 
   TrailReport {
     samples: trail_rows(profile.samples, grading.steps),
     lowest: extreme_of(profile.samples[grading.lowest]),
     highest: extreme_of(profile.samples[grading.highest]),
-    steepest: grading.steepest.map(step => section_of(step, profile.samples)),
-    steep: grading.stretches.map(stretch => section_of(stretch, profile.samples)),
+    steepest: grading.steepest.map(step => span_report_of(step, profile.samples)),
+    steep: grading.stretches.map(stretch => span_report_of(stretch, profile.samples)),
     climb: metres(profile.climb),
     descent: metres(profile.descent),
   }
@@ -100,17 +102,17 @@ fn trail_report_of(profile: Profile, grading: Grading) -> TrailReport {
 fn TrailRow.line(self) -> Text {
   grade = if @grade is some(known) { "{known}" } else { "-" }
   waypoint = if @waypoint is some(number) { " waypoint {number}" } else { "" }
-  "{@sample.value.cells()}{columns([grade])}{mark(@sample.value.filled)}{waypoint}\n"
+  "{@sample.value.columns()}{in_columns([grade])}{mark(@sample.value.filled)}{waypoint}\n"
 }
 
 fn Extreme.line(self, label: Str) -> Text { "{label} {@height} at {@at}{mark(@filled)}\n" }
 
-fn Section.line(self, label: Str) -> Text {
+fn SpanReport.line(self, label: Str) -> Text {
   "{label} {@grade} from {@from} to {@to}{mark(@filled)}\n"
 }
 
 fn TrailReport.table(self) -> Text {
-  var text = "{headings()}{columns(["grade"])}\n"
+  var text = "{headings()}{in_columns(["grade"])}\n"
   for row in @samples { text.add(row.line()) }
   text.add(@lowest.line("lowest"))
   text.add(@highest.line("highest"))

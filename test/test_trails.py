@@ -37,7 +37,7 @@ def graded(samples, spacing, limit):
     index = {sample["distance"]: at for at, sample in enumerate(samples)}
     length = samples[-1]["distance"]
 
-    def section(start, end):
+    def span(start, end):
         inside = samples[index[start]:index[end] + 1]
         grade = 100 * (inside[-1]["height"] - inside[0]["height"]) / (end - start)
         grade = grade.quantize(Decimal("0.1"), ROUND_HALF_UP) + 0  # The sum is never -0.0.
@@ -50,7 +50,7 @@ def graded(samples, spacing, limit):
     cuts = [multiple * spacing for multiple in range(math.ceil(length / spacing))] + [length]
     if len(cuts) > 2 and cuts[-1] - cuts[-2] < spacing / 2:
         del cuts[-2]
-    steps = [section(start, end) for start, end in itertools.pairwise(cuts)]
+    steps = [span(start, end) for start, end in itertools.pairwise(cuts)]
     runs = itertools.groupby(steps, lambda step: (step["grade"] > limit) - (step["grade"] < -limit))
     steep_runs = [list(run) for direction, run in runs if direction]
     grades = {step["to"]: step["grade"] for step in steps}
@@ -60,7 +60,7 @@ def graded(samples, spacing, limit):
         "lowest": extreme(min),
         "highest": extreme(max),
         "steepest": max(steps, key=lambda step: abs(step["grade"]), default=None),
-        "steep": [section(run[0]["from"], run[-1]["to"]) for run in steep_runs],
+        "steep": [span(run[0]["from"], run[-1]["to"]) for run in steep_runs],
         "climb": sum(rise for rise in rises if rise > 0),
         "descent": -sum(rise for rise in rises if rise < 0),
     }
@@ -78,10 +78,10 @@ def table(answer):
         lines.append("{distance} {x} {y} {height} ".format(**row) + f"{grade}{mark(row)}{waypoint}")
     for name in ["lowest", "highest"]:
         lines.append(name + " {height} at {at}".format(**answer[name]) + mark(answer[name]))
-    sections = [("steepest", answer["steepest"])] + [("steep", it) for it in answer["steep"]]
-    for name, section in sections:
-        if section:
-            lines.append(name + " {grade} from {from} to {to}".format(**section) + mark(section))
+    spans = [("steepest", answer["steepest"])] + [("steep", it) for it in answer["steep"]]
+    for name, span in spans:
+        if span:
+            lines.append(name + " {grade} from {from} to {to}".format(**span) + mark(span))
     lines.append("climb {climb:.3f} descent {descent:.3f}".format(**answer))
     return [line.split() for line in lines]
 
