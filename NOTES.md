@@ -21,13 +21,13 @@
 - Hidden files and subfolders aren't read. A tile that's a link to a file of yours outside the folder is left out.
 - A tile's position is rounded to the millimetre, and its cellsize has to be a whole number of millimetres. Nodata is -9999 unless its header says otherwise.
 - The region's grid is the one that most tiles are on. A tie goes to the first tile by name.
-- Where tiles share a cell, it gets the mean of their readings, and is a void only if none of them measured it.
+- A cell that tiles share is a void only if none of them measured it.
 - A height is held to the limits of -500 m and 9,000 m before it's rounded, or averaged with another tile's. A tile that may also be cut off gets both warnings.
 - A point that's a millimetre or more outside the outermost cells' border has no ground, once it has been rounded. Where tiles line up only once they're rounded, the ground reaches as far past each cell's centre as it does in any of them.
 
 ### Fills
 - Voids, rims and drainage all count diagonal neighbors.
-- Nodata at the region's edge, such as the sea, is filled like any other void. A void that touches no measured cell has no ground.
+- A void at the region's edge is filled like any other. One that touches no measured cell has no ground.
 - A channel goes down to the height of the rim on the pond's side. A void that needs no channel isn't lowered at all.
 - Where either of two voids would do for a notch, the one whose rim cell is further west gets it, or else the one further south.
 - Water doesn't count as running downhill from a rim cell that has no lower measured neighbor, as on level ground. Such a cell gets a way through each void that it touches, even if its water could leave otherwise.
@@ -48,4 +48,3 @@
 ### Crashes
 - A call to the module is tried three times. After three crashes the request is refused, or at the start the tile is left out, and the next request tries again.
 - The request that follows a crash waits for the reload. Tiles that were added or mended since the start need a restart.
-- If any byte of a tile's file has changed by the time of a reload, requests are refused until the file or its whole folder is put back.

@@ -1,10 +1,14 @@
 # Elevation tile profile cutter
-Cuts ground profiles along lines and trails across a folder of elevation tiles. An old Python module, legacy/demtiles, reads the tiles and fills their voids. This command keeps it loaded between requests, in a sandbox, and reloads it if it crashes. The module can read the tiles' folder, its own code and the system's programs and libraries, such as all of /usr. It can't read your other files, or change any.
+This command shows how the ground rises and falls along a line or a trail. It's for trail planners and hydrologists whose elevation data is a folder of square tiles, with holes where the survey missed the ground. It fills the holes, lists the height at regular distances, marks each height that comes from a fill, and adds up the climb and the descent.
 
-## Running it
-Build it with `stet build`, which needs Python 3.11 or later and a C compiler. Keep tmp/main.foreign beside the program.
+An old Python module, legacy/demtiles, reads and fills the tiles. That can take minutes, so the command loads them once, and then answers as many requests as you send.
 
-Each line of standard input is a request, `X1 Y1 X2 Y2 SPACING` or a [trail](#trails), in metres and in the tiles' coordinates. Each gets its answer at once, so you can type them or keep a pipe open.
+## Cutting a profile
+You need a folder of tiles. A tile is a square ESRI ASCII grid whose name ends in .asc, with positions and heights in metres. There are two small ones in testdata/valley.
+
+Build the command with `stet build`, which needs Python 3.11 or later and a C compiler. That makes tmp/main, and a folder named tmp/main.foreign that has to stay beside it.
+
+Run it as `tmp/main FOLDER`, and write one request on each line of standard input. The request `X1 Y1 X2 Y2 SPACING` asks for a straight line, in metres and in the tiles' coordinates. This one crosses the valley from (0, 20) to (80, 20), with a sample every 15 m.
 
     $ echo 0 20 80 20 15 | tmp/main testdata/valley
     profile: ready, with 2 of the folder's tiles
@@ -18,20 +22,19 @@ Each line of standard input is a request, `X1 Y1 X2 Y2 SPACING` or a [trail](#tr
            80.000       80.000       20.000      114.000
     climb 10.000 descent 14.000
 
-An answer ends with its `climb` line, or is one line that begins with `error:`. With `--json`, each answer is one line, and a refusal is `{"error":"…"}`.
+Each request is answered at once, so you can type them or keep a pipe open. An answer ends with its `climb` line, or is one line that begins with `error:`. With `--json`, each answer is one line, and a refusal is `{"error":"…"}`.
 
     $ echo 40 10 40 20 25 | tmp/main --json testdata/valley 2> /dev/null
     {"samples":[{"distance":0.000,"x":40.000,"y":10.000,"height":101.000,"filled":false},{"distance":10.000,"x":40.000,"y":20.000,"height":103.000,"filled":true}],"climb":2.000,"descent":0.000}
 
 The "ready" line, warnings and crash reports go to standard error. The exit code is 0, or 1 if a request was refused, 2 if it couldn't start, and 3 if input or output failed.
 
-A request may have up to 1,000,000 samples, which take a second or two. A region of 25 million cells with scattered voids loads in about two minutes and takes 600 MB. Large voids, such as the sea, cost much more: about 50 seconds and 450 MB for each million cells.
+## Tiles and their holes
+Neighboring tiles may share their edge cells, as those in testdata/valley do, or just touch. A tile may begin with a UTF-8 byte order mark. One that's malformed, crashes the module or doesn't line up with the others is named on standard error and left out. Heights are interpolated between the cells' centres, and the ground reaches the outer border of the outermost cells.
 
-The module has no time limit, so if it hangs, the command waits forever. Killing the module's process counts as a crash, and the call is tried again.
+A possible height, which is one within 1,000 km of zero, is a hole only if it equals the tile's nodata value. A value that's further out is also a hole if it's within 0.1% of a finite nodata value, so -3.4028235e+38 will do for -3.4028234663852886e+38. Any other impossible height leaves the tile out.
 
-After a crash, the tiles are reloaded through the path that you gave. So you get the same answers if you move their folder and leave a link, point a link at an identical copy, or rename the working folder while FOLDER is a relative path. The sandbox isn't widened for that: the command reads each tile that the module can't, and passes it on only if it's unchanged.
-
-**If that path no longer leads to the folder, or the program's own folder has moved, requests after a crash are refused.** The error says that a folder may have moved. Put it back, which restores the answers, or restart. A link won't do in place of the program's own folder.
+Holes that touch make a *void*, and the measured cells around it are its *rim*. A void is filled from its rim, across seams, and then shaped so that water still drains through it. A fill is never the wall of a pond, even a real one, so **a path along a bank can show a notch among its filled samples.** It counts toward the climb and the descent like any other dip. A short channel is one cell wide. Where one runs fairly straight for about a dozen cells or more, it's a trough with a level floor and sloping banks, up to 18 cells across.
 
 ## Trails
 `trail SPACING LIMIT X1 Y1 X2 Y2 …` follows two or more waypoints. LIMIT is the steepest grade that you accept, in percent, from 0 to 1000 with at most one decimal.
@@ -52,7 +55,7 @@ After a crash, the tiles are reloaded through the path that you gave. So you get
     steep 27.5 from 60.000 to 80.000
     climb 6.947 descent 14.947
 
-A sample falls at each multiple of the spacing from the trail's start, and at each waypoint. They all count toward the 1,000,000, and waypoints have no limit of their own. 100,000 of them with that many samples take about two seconds and 300 MB.
+A sample falls at each multiple of the spacing from the trail's start, and at each waypoint.
 
 The multiples cut the trail into steps, and a last step that's shorter than half the spacing joins the one before. The sample that ends a step shows its grade. `steepest` is the steepest step, up or down. Each `steep` line is a whole run of steps that all climb, or all descend, by more than the limit, with its grade from end to end. A `lowest`, `highest`, `steepest` or `steep` line ends with `filled` if any of its samples is filled, so check those on foot.
 
@@ -79,22 +82,42 @@ A rise or a fall counts if it's at least METRES, and then in full, between its l
 
 **Climb minus descent is still the last height minus the first.** So what the ground gains or loses before the first rise or fall that counts, and after the last, is taken together and added to one total. That's less than twice METRES. With `--noise 1`, the heights 100, 103 and 102.6 have a climb of 3 and a descent of 0.4, and 100 and 100.4 have a climb of 0.4.
 
-## Tiles
-A tile is a square ESRI ASCII grid whose name ends in .asc, with positions and heights in metres. It may begin with a UTF-8 byte order mark. Neighbors may share their edge cells, as those in testdata/valley do, or just touch. A tile that's malformed, crashes the module or doesn't line up with the others is named on standard error and left out.
+## When the module crashes
+The command restarts the module, reloads the tiles and gives the answers that it would have given anyway. A reload checks each file's SHA-256 against the one from the start. If a tile has changed, requests are refused until you put the file or its whole folder back.
 
-A possible height, which is one within 1,000 km of zero, is a hole only if it equals the tile's nodata value. A value that's further out is also a hole if it's within 0.1% of a finite nodata value, so -3.4028235e+38 will do for -3.4028234663852886e+38. Any other impossible height leaves the tile out.
+The tiles are reloaded through the path that you gave. So you get the same answers if you move their folder and leave a link, point a link at an identical copy, or rename the working folder while FOLDER is a relative path.
 
-A hole that the header doesn't declare, such as a -32768, can't be told from ground. So a tile with a measured height below -500 m or above 9,000 m is still used, but is named once at the start, on standard error, with the first such height in its file. The exit code doesn't change. An undeclared hole within those limits, such as a 0, gets no warning.
+The module runs in a sandbox. It can read the tiles' folder, its own code and the system's programs and libraries, such as all of /usr. It can't read your other files, or change any. The sandbox isn't widened when the folder moves: the command reads each tile that the module can't, and passes it on only if it's unchanged.
+
+## Limits
+
+### Size and speed
+- A request may have up to 1,000,000 samples, which take a second or two. The samples at waypoints count toward that, and waypoints have no limit of their own. A trail of 100,000 waypoints with that many samples takes about two seconds and 300 to 400 MB.
+- A region of 25 million cells with scattered voids loads in about two minutes. It takes 600 MB if it's cut into many tiles, but **peaks at 2.7 GB as a single tile.**
+- Large voids, such as the sea, cost much more. They take about 50 seconds and 450 MB for each million cells.
+
+### Running
+- The module has no time limit, so if it hangs, the command waits forever. **End the Python process with `kill -9`,** since a plain `kill` doesn't end it. That counts as a crash, and the call is tried again.
+- A folder whose name isn't UTF-8, or has a line break, can't be read. The reason that's given is misleading: "No such file or directory" or "Permission denied". Rename the folder.
+- If FOLDER no longer leads to the tiles, or the program's own folder has moved, requests after a crash are refused. The error says that a folder may have moved. Put it back, which restores the answers, or restart. A link won't do in place of the program's own folder.
+
+### Faulty tiles
+- A tile with too few or too many heights prints crash reports, and is left out as having crashed the module. Nothing tells you that its count is wrong.
+- Overlapping tiles are averaged without warning, however far they disagree.
+- A hole that the header doesn't declare, such as a -32768, can't be told from ground. A tile with a measured height below -500 m or above 9,000 m gets a warning that gives the first such height in its file. An undeclared hole within those limits, such as a 0, gets none.
+- A file that's cut off inside its last number looks whole, so -9999 can become a measured height of -999 m. A tile whose last byte isn't white space gets a warning.
+
+Each warning is printed once, at the start. The tile is still used, and the exit code doesn't change.
 
     profile: a.asc has a height of -32768.000, which may be an undeclared hole
+    profile: b.asc doesn't end with a line break, so its last height may be cut off
 
-A file that's cut off inside its last number looks whole: -9999 can become a measured height of -999 m. So a tile whose last byte isn't white space is still used, but is named once at the start, on standard error. The exit code doesn't change.
+### Answers that can mislead
+- Sea that's written as nodata is filled as land.
+- A spacing as fine as 1 cm can invent steep stretches, since heights are rounded to the millimetre. At that spacing, an even slope of 5% shows steps of 0% and 10%.
+- A fill is a guess, so **a line down a stream can still show some false climb.**
 
-    profile: a.asc doesn't end with a line break, so its last height may be cut off
-
-Heights are interpolated between the cells' centres. A void is filled from its rim, across seams, and then shaped so that water still drains through it. A fill is never the wall of a pond, even a real one, so **a path along a bank can show a notch among its filled samples.** It counts toward the climb and the descent like any other dip. A short channel is one cell wide. Where one runs fairly straight for about a dozen cells or more, it's a trough with a level floor and sloping banks, up to 18 cells across.
-
-A fill is a guess, so **a line down a stream can still show some false climb.** These figures are for a spacing of 1 m, in a straight valley at any angle to the grid, with 1 m cells, sides of 30%, a floor that falls 2% and a round hole 20 to 100 m across.
+These figures for false climb are for a spacing of 1 m, in a straight valley at any angle to the grid, with 1 m cells, sides of 30%, a floor that falls 2% and a round hole 20 to 100 m across.
 
 | The line | The most that it climbs |
 |-|-|
@@ -104,8 +127,11 @@ A fill is a guess, so **a line down a stream can still show some false climb.** 
 
 There can be more in a steeper valley, along a channel that's too short or winding to get a trough, or where the hole reaches the region's edge. At an edge, a sixth of the hole's width has been seen.
 
-## How far it's checked
-**Proved,** of every profile that's cut:
+## What's proved and what's only tested
+`stet prove --thorough` checks the proofs, and `stet test --thorough --scripts` runs the tests.
+
+### Proved
+These hold for every profile that's cut:
 - It has a sample at each multiple of the spacing from its start, and at each waypoint or endpoint. It has no others, and no distance gets two. A sample on several waypoints has the first one's number. Each leg's length and each position are rounded to the millimetre.
 - Each height is the bilinear mean of those cells around its point that have ground, to the nearest millimetre, and so lies between their lowest and highest. It's marked as filled exactly when the module says that one of them was a void.
 - A point has ground just where a cell does, out to its border. Rounding can put a border a millimetre further from its cell's centre, and a point there that has no ground of its own takes the height and mark of a point a millimetre in. Finding the sides on which that happens is only tested, and the proof leaves out a point that's exactly 1,000,000 km from zero.
@@ -115,27 +141,23 @@ There can be more in a steeper valley, along a channel that's too short or windi
 - The climb is the sum of the rises that count, and the descent of the falls, as [Survey noise](#survey-noise) describes them. To make up for wiggles at the profile's ends, one of the two may be larger than that, by less than twice the noise.
 - The answer's rows and totals are the profile's.
 
-**Proved,** of every trail:
+These hold for every trail:
 - Its steps run from its start to its end, and are cut at just those multiples of the spacing that are half a spacing or more from the end.
 - Every steep step is in exactly one stretch, and no other step is in any. Stretches are in order, and each is a whole run of steps that are steep the same way.
 - Each grade is from end to end, to the nearest tenth of a percent with halves away from zero. A step or a stretch is marked as filled exactly when one of its samples is.
 - `lowest` and `highest` are its lowest and highest samples, and `steepest` is its steepest step. A tie goes to the first.
 - The answer has just these grades, stretches and extremes.
 
-**Proved,** of refusals: once a request has been read, it's only refused if it has too many samples, a sample has no ground, or the module doesn't deliver its cells.
+Once a request has been read, it's only refused if it has too many samples, a sample has no ground, or the module doesn't deliver its cells.
 
-The proofs start from a request and a noise that have been read, and end before the answer is turned into text. They don't cover the Python module, so nothing about how voids are filled is proved. They trust its cells, once rounded to the millimetre, and suppose that it always says the same of a cell. Given that, a crash part-way through a request can't change a height. That the answers come back after a crash is only tested.
+The proofs start from a request and a noise that have been read, and end before the answer is turned into text. They don't cover the Python module, so nothing about how voids are filled is proved. They trust its cells, once rounded to the millimetre, and suppose that it always says the same of a cell. Given that, a crash part-way through a request can't change a height.
 
-**Checked on every call** to the module: each height is finite and within 1,000 km of zero, a cell is marked as filled exactly where the module's mask has a void, and a filled cell isn't below the lowest rim height that the module reports for it. An answer that fails counts as a crash. The mask and the rim height are the module's own word, so this wouldn't catch a module that's wrong about those too, or one that wrongly says a cell has no ground. A reload checks each file's SHA-256 against the one from the start.
+### Checked on every call to the module
+Each height is finite and within 1,000 km of zero, a cell is marked as filled exactly where the module's mask has a void, and a filled cell isn't below the lowest rim height that the module reports for it. An answer that fails counts as a crash. The mask and the rim height are the module's own word, so this wouldn't catch a module that's wrong about those too, or one that wrongly says a cell has no ground.
 
-**Only tested:**
-- Everything in Python, which includes finding voids and rims, leaving no pits and giving a shared cell one height. test/test_fills.py holds the printed heights and marks to voids and rims that it works out from the tiles, on a thousand small regions whose tiles disagree where they overlap. On 500 more, it hides patches of known ground, and checks that water stands no deeper on the measured cells than it did before.
-- That a fill has no needless notch. On 8,000 small regions, of which half are full of ties between voids, test/test_notches.py checks that each notch is level with a rim cell whose water can't run downhill, or has no way out but that void. On 1,000, it checks that the fills don't depend on how the tiles are cut or ordered. It holds 200 winding valleys with wide channels to the rules on rims, pits and ponds, and checks that no fill is cut lower than some water needs.
-- The false climb down a stream. test/test_streams.py holds 160 valleys to the figures above.
-- That the module says the same after a crash. The tests kill the real one while it's idle, while it loads, and in each batch of a long request, and they move, damage and restore the folder in between. test/test_moves.py also links it, and renames the working folder and the program's.
-- That a point on any outer border has ground, and one that's a millimetre outside has none. test/test_borders.py tries every border and corner of 100 grids.
-- The sandbox. test/test_sandbox.py has the module try to read files outside the folder and change those in it, before and after a crash, and try to read a folder that has moved.
-- Reading the tiles. test/test_reading.py cuts off their ends at every byte, and checks that byte order marks and shorter spellings of nodata change no answer, before or after a crash. It also checks which of 400 tiles are named for an unlikely height. test/test_demtiles.py checks which values are holes, and which damaged words are still numbers.
-- That a trail of two waypoints matches the plain request. The same code cuts both, and test/test_trails.py compares them. It also holds a thousand random trails, and one of 100,000 waypoints, to a plain model.
-- That `--noise` changes only the two totals. test/test_noise.py compares 3,000 random requests with and without it, and holds their totals to a plain model.
-- Reading options and requests, choosing the tiles, rounding the module's heights to millimetres, and writing the table and the JSON.
+### Only tested
+- Everything in Python is only tested. That includes reading tiles, giving a shared cell one height, and filling voids. On thousands of random regions, the tests check that a fill stays within its rim's heights, makes no pit, has no needless notch and doesn't depend on how the tiles are cut. They hold 160 valleys to the figures for false climb.
+- That the same answers come back after a crash is tested by killing the real module, and by moving and damaging its folder.
+- The sandbox is tested by having the module try to read and change files.
+- That a trail of two waypoints matches the plain request, and that `--noise` changes only the two totals, are tested on random requests.
+- Reading options and requests, choosing the tiles, rounding the module's heights to millimetres, and writing the table and the JSON are only tested.
