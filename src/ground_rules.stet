@@ -103,8 +103,6 @@ pub proof fn a_point_has_one_ground(
 ) {
   require grid.is_ground_at(point, terrain, a) and grid.is_ground_at(point, terrain, b)
   claim a == b
-
-  a_point_has_one_interpolation(grid, grid.footing(point, terrain), terrain, a, b)
 }
 
 // Two tiles that agree on a column or a row give the same ground all along it, whatever else they
