@@ -32,7 +32,7 @@ The "ready" line, warnings and crash reports go to standard error. The exit code
 ## Tiles and their holes
 Neighboring tiles may share their edge cells, as those in testdata/valley do, or just touch. A tile may begin with a UTF-8 byte order mark. One that's malformed, crashes the module or doesn't line up with the others is named on standard error and left out. Heights are interpolated between the cells' centres, and the ground reaches the outer border of the outermost cells.
 
-A possible height, which is one within 1,000 km of zero, is a hole only if it equals the tile's nodata value. A value that's further out is also a hole if it's within 0.1% of a finite nodata value, so -3.4028235e+38 will do for -3.4028234663852886e+38. Any other impossible height leaves the tile out.
+A tile marks its holes with a nodata value. A possible height, which is one within 1,000 km of zero, is a hole only if it equals the tile's nodata value. A value that's further out is also a hole if it's within 0.1% of a finite nodata value, so -3.4028235e+38 will do for -3.4028234663852886e+38. Any other impossible height leaves the tile out.
 
 Holes that touch make a *void*, and the measured cells around it are its *rim*. A void is filled from its rim, across seams, and then shaped so that water still drains through it. A fill is never the wall of a pond, even a real one, so **a path along a bank can show a notch among its filled samples.** It counts toward the climb and the descent like any other dip. A short channel is one cell wide. Where one runs fairly straight for about a dozen cells or more, it's a trough with a level floor and sloping banks, up to 18 cells across.
 
@@ -107,7 +107,7 @@ The module runs in a sandbox. It can read the tiles' folder, its own code and th
 - A hole that the header doesn't declare, such as a -32768, can't be told from ground. A tile with a measured height below -500 m or above 9,000 m gets a warning that gives the first such height in its file. An undeclared hole within those limits, such as a 0, gets none.
 - A file that's cut off inside its last number looks whole, so -9999 can become a measured height of -999 m. A tile whose last byte isn't white space gets a warning.
 
-Each warning is printed once, at the start. The tile is still used, and the exit code doesn't change.
+Each of those two warnings is printed once, at the start. The tile is still used, and the exit code doesn't change.
 
     profile: a.asc has a height of -32768.000, which may be an undeclared hole
     profile: b.asc doesn't end with a line break, so its last height may be cut off
@@ -131,7 +131,7 @@ There can be more in a steeper valley, along a channel that's too short or windi
 `stet prove --thorough` checks the proofs, and `stet test --thorough --scripts` runs the tests.
 
 ### Proved
-These hold for every profile that's cut:
+These are proved of every profile that's cut:
 - It has a sample at each multiple of the spacing from its start, and at each waypoint or endpoint. It has no others, and no distance gets two. A sample on several waypoints has the first one's number. Each leg's length and each position are rounded to the millimetre.
 - Each height is the bilinear mean of those cells around its point that have ground, to the nearest millimetre, and so lies between their lowest and highest. It's marked as filled exactly when the module says that one of them was a void.
 - A point has ground just where a cell does, out to its border. Rounding can put a border a millimetre further from its cell's centre, and a point there that has no ground of its own takes the height and mark of a point a millimetre in. Finding the sides on which that happens is only tested, and the proof leaves out a point that's exactly 1,000,000 km from zero.
@@ -141,14 +141,14 @@ These hold for every profile that's cut:
 - The climb is the sum of the rises that count, and the descent of the falls, as [Survey noise](#survey-noise) describes them. To make up for wiggles at the profile's ends, one of the two may be larger than that, by less than twice the noise.
 - The answer's rows and totals are the profile's.
 
-These hold for every trail:
+These are proved of every trail:
 - Its steps run from its start to its end, and are cut at just those multiples of the spacing that are half a spacing or more from the end.
 - Every steep step is in exactly one stretch, and no other step is in any. Stretches are in order, and each is a whole run of steps that are steep the same way.
 - Each grade is from end to end, to the nearest tenth of a percent with halves away from zero. A step or a stretch is marked as filled exactly when one of its samples is.
 - `lowest` and `highest` are its lowest and highest samples, and `steepest` is its steepest step. A tie goes to the first.
 - The answer has just these grades, stretches and extremes.
 
-Once a request has been read, it's only refused if it has too many samples, a sample has no ground, or the module doesn't deliver its cells.
+It's also proved that a request that has been read is only refused if it has too many samples, a sample has no ground, or the module doesn't deliver its cells.
 
 The proofs start from a request and a noise that have been read, and end before the answer is turned into text. They don't cover the Python module, so nothing about how voids are filled is proved. They trust its cells, once rounded to the millimetre, and suppose that it always says the same of a cell. Given that, a crash part-way through a request can't change a height.
 
