@@ -135,7 +135,7 @@ pub proof fn a_seam_has_one_ground(
 
 // A point on such a seam has its stand-ins there too, unless a cell is so small that its overhang
 // reaches the next one's centre.
-proof fn stand_ins_keep_to_a_seam(grid: Grid, point: Point, seam: Int, stand_in: Point) {
+pub proof fn stand_ins_keep_to_a_seam(grid: Grid, point: Point, seam: Int, stand_in: Point) {
   require grid.cell_size > 2 and grid.stand_ins(point).has(stand_in)
   claim if point.x == grid.origin.x + seam * grid.cell_size { stand_in.x == point.x }
   claim if point.y == grid.origin.y + seam * grid.cell_size { stand_in.y == point.y }

@@ -67,7 +67,12 @@ spec fn is_nearest_ratio(rounded: Int, total: Int, weight: Int) -> Bool {
 }
 
 // Cells that are a whole cell or more from a point make no difference there.
-proof fn interpolation_ignores_far_cells(grid: Grid, point: Point, one: Terrain, other: Terrain) {
+pub proof fn interpolation_ignores_far_cells(
+  grid: Grid,
+  point: Point,
+  one: Terrain,
+  other: Terrain,
+) {
   require every cell in grid.cells_around(point) { one.get(cell) == other.get(cell) }
   claim grid.is_in_a_cell(point, one) == grid.is_in_a_cell(point, other)
   claim every ground: Ground {
